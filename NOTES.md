@@ -1,0 +1,30 @@
+# Notes
+
+## Open questions
+SPEC.md is a brief, and leaves these to the owner. Each says what the package does today.
+
+- **How is capacity that's guaranteed to nobody paid for?** Every borrowed unit costs one credit.
+  Before each round, every user gets the same allowance of credit: the unguaranteed capacity divided
+  by the number of users, rounded up. Without it, credit would drain away, and that capacity would
+  end up idle for good. A larger guarantee doesn't bring a larger allowance.
+- **May a user go into debt?** No, since the brief speaks of users who can't pay. So if all capacity
+  is guaranteed and nobody has credit, nobody can ever borrow. The caller chooses each user's
+  opening credit, and there's no default.
+- **Is a lender paid for a share that nobody borrows?** No, only for units that are borrowed. Unused
+  guarantees are lent before unguaranteed capacity, so lenders earn as much as they can.
+- **What is "dividing each round afresh"?** Guarantees are met, and the rest is split equally among
+  those who want more, up to their demands, with no regard to credit.
+
+## Rules that must always hold
+1. I always get the lesser of my demand and my guarantee.
+2. I never get more than I asked for, and together we never get more than the capacity.
+3. Capacity sits idle only when nobody who wants more can pay for it.
+4. Every credit that I gain or spend is accounted for exactly, and I never spend what I don't have.
+5. Spare capacity goes first to those with the most credit.
+6. The poorest lenders are rewarded first.
+7. A call that's refused changes nothing.
+
+## Other rules
+- Priority is decided unit by unit, so two borrowers take turns once their credit is level.
+- A tie goes to the user who comes first. That holds for borrowers, for lenders, and for the odd
+  units of a fresh division.
