@@ -1,0 +1,11 @@
+// The two kinds of number in this package.
+
+// An amount of whatever is being divided, such as cores, bytes or requests.
+pub type Units = Int where 0 <= it
+
+// Credit piles up from round to round, so a pool that's measured in bytes could outgrow an Int
+// within months. This limit is low enough that the credit of 2^32 users adds up in an i128.
+pub const max_credit: i128 = 10_000_000_000_000_000_000_000_000_000
+
+// One credit pays for one borrowed unit in one round.
+pub type Credit = i128 where 0 <= it <= max_credit
