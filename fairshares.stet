@@ -2,3 +2,81 @@
 // earn credit, which gives them priority in later bursts.
 
 pub module
+
+part rules
+
+import ./amounts
+import ./water { Vessel, fill }
+
+pub type Units = amounts.Units
+pub type Credit = amounts.Credit
+
+pub const max_credit: i128 = amounts.max_credit
+
+// What one user brings to a round.
+pub data Request { guarantee: Units, credit: Credit, demand: Units }
+
+// What one user gets from a round.
+pub data Share {
+  units: Units,      // The allocation.
+  allowance: Units,  // Credit that every user was given before the round.
+  earned: Units,     // Credit for the units of this user's guarantee that others borrowed.
+  spent: Units,      // Credit paid for the units above this user's guarantee.
+  credit: Credit,    // The balance to bring to the next round.
+}
+
+pub type Problem = overcommitted | too_much_credit
+
+Problem is Shown {
+  fn text(self) -> Text {
+    match self {
+      :overcommitted => "the guarantees add up to more than the capacity"
+      :too_much_credit => "a user's credit is too close to max_credit for another round"
+    }
+  }
+}
+
+// Divides one round's capacity, and returns a share for each request, in the same order.
+pub fn divide(capacity: Units, requests: [Request]) -> List<Share> fails Problem {
+  claim fails == (unguaranteed(capacity, requests) < 0 or is_near_max_credit(capacity, requests))
+  claim if succeeds { result.size == requests.size }
+  claim if succeeds { meets_guarantees(requests, result) }
+  claim if succeeds { stays_within_limits(capacity, requests, result) }
+  claim if succeeds { wastes_nothing(capacity, requests, result) }
+  claim if succeeds { accounts_for_credit(capacity, requests, result) }
+  claim if succeeds { serves_richest_first(requests, result) }
+  claim if succeeds { rewards_poorest_first(requests, result) }
+
+  guaranteed = requests.sum(request => i128(request.guarantee))
+  if guaranteed > capacity { fail :overcommitted }
+
+  // No user can gain more than the capacity in a round.
+  if requests.any(request => request.credit > max_credit - capacity) { fail :too_much_credit }
+  if requests.is_empty() { return [] }
+
+  // Rounding up treats everyone alike, and gives out enough to pay for every unit.
+  allowance: Units = (capacity - Int(guaranteed)).ceil_div(requests.size)
+  spare: Units = capacity - requests.sum(request => request.assured())
+  spent = fill(requests.map(request => request.as_borrower(allowance)), spare)
+  earned = fill(requests.map(request => request.as_lender()), spent.sum())
+
+  List.filled_by(requests.size, i => Share {
+    units: requests[i].assured() + spent[i],
+    allowance,
+    earned: earned[i],
+    spent: spent[i],
+    credit: requests[i].credit + allowance + earned[i] - spent[i],
+  })
+}
+
+// The units that this user gets whatever the others do.
+fn Request.assured(self) -> Units { min(@demand, @guarantee) }
+
+// The richest borrower is lowest, and each unit that it pays for raises it by one. The floor can
+// leave out the allowance, since that's the same for everyone.
+fn Request.as_borrower(self, allowance: Units) -> Vessel {
+  Vessel { floor: -@credit, room: Int(min(i128(@demand - @assured()), @credit + allowance)) }
+}
+
+// The poorest lender is lowest, and each credit that it earns raises it by one.
+fn Request.as_lender(self) -> Vessel { Vessel { floor: @credit, room: @guarantee - @assured() } }

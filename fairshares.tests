@@ -1,0 +1,88 @@
+import ./model
+
+fn request(guarantee: Units, credit: Credit, demand: Units) -> Request {
+  Request { guarantee, credit, demand }
+}
+
+fn units(shares: [Share]) -> List<Int> { shares.map(share => Int(share.units)) }
+
+fn credits(shares: [Share]) -> List<i128> { shares.map(share => i128(share.credit)) }
+
+test "a borrower pays the lender of an unused guarantee" {
+  expect divide(8, [request(4, 5, 7), request(4, 0, 1)]) == [
+    Share { units: 7, allowance: 0, earned: 0, spent: 3, credit: 2 },
+    Share { units: 1, allowance: 0, earned: 3, spent: 0, credit: 3 },
+  ]
+}
+
+test "the richest borrower goes first, and they take turns once they're level" {
+  shares = divide(6, [request(0, 7, 9), request(0, 10, 9), request(6, 0, 0)])
+  expect units(shares) == [2, 4, 0] and credits(shares) == [5, 6, 6]
+}
+
+test "the poorest lender earns first, and they take turns once they're level" {
+  shares = divide(10, [request(5, 2, 0), request(5, 0, 0), request(0, 9, 5)])
+  expect units(shares) == [0, 0, 5] and credits(shares) == [4, 3, 4]
+}
+
+test "capacity sits idle once the borrower runs out of credit" {
+  shares = divide(10, [request(5, 2, 10), request(5, 0, 0)])
+  expect units(shares) == [7, 0] and credits(shares) == [0, 2]
+}
+
+test "the allowance pays for all of the unguaranteed capacity, even if it doesn't split evenly" {
+  shares = divide(10, [request(1, 0, 9), request(1, 0, 9), request(1, 0, 9)])
+  expect units(shares) == [4, 3, 3] and credits(shares) == [0, 1, 1]
+}
+
+test "lenders are paid before unguaranteed capacity is used" {
+  shares = divide(10, [request(2, 0, 5), request(2, 0, 0)])
+  expect shares[1] == Share { units: 0, allowance: 3, earned: 2, spent: 0, credit: 5 }
+}
+
+test "a round with no users or no capacity" {
+  expect divide(5, []) == []
+  expect units(divide(0, [request(0, 9, 9)])) == [0]
+}
+
+test "guarantees above the capacity are refused, even if nobody uses them" {
+  most = Int.max_value()
+  expect divide(5, [request(3, 0, 0), request(3, 0, 0)]) fails :overcommitted
+  expect divide(most, [request(most, 0, 0), request(most, 0, 0)]) fails :overcommitted
+}
+
+test "credit can reach its limit, but a round that could pass it is refused" {
+  expect credits(divide(5, [request(0, max_credit - 5, 0)])) == [max_credit]
+  expect divide(5, [request(0, max_credit - 4, 0)]) fails :too_much_credit
+}
+
+test "the largest capacity and demands don't overflow" {
+  most = Int.max_value()
+  rich = request(0, max_credit - most, most)
+  expect units(divide(most, [rich, rich, request(most, 0, 1)])) == [most / 2, most / 2, 1]
+}
+
+test "every small round of three users matches the model" {
+  var choices = List<Request>()
+  for guarantee in 0..3 {
+    for credit in 0..3 {
+      for demand in [0, 1, 4] { choices.push(request(guarantee, credit, demand)) }
+    }
+  }
+
+  unguaranteed_units = each(0, 1, 4)
+  for a in choices {
+    for b in choices {
+      for c in choices {
+        capacity = a.guarantee + b.guarantee + c.guarantee + unguaranteed_units
+        expect divide(capacity, [a, b, c]) == model.divide(capacity, [a, b, c])
+      }
+    }
+  }
+}
+
+test "generated rounds match the model" (users: List<(u8, u8, u8)>, unguaranteed_units: u8) {
+  requests = users.map(((guarantee, credit, demand)) => request(guarantee, credit, demand))
+  capacity = requests.sum(user => Int(user.guarantee)) + unguaranteed_units
+  expect divide(capacity, requests) == model.divide(capacity, requests)
+}

@@ -1,0 +1,34 @@
+// A slow, plain round that lends one unit at a time. It shares only types with the package.
+
+import ./fairshares { Request, Share }
+
+pub fn divide(capacity: Int, requests: [Request]) -> List<Share> {
+  users = List.filled_by(requests.size, i => i)
+  unguaranteed = capacity - requests.sum(request => Int(request.guarantee))
+  var allowance = 0
+  while not users.is_empty() and allowance * users.size < unguaranteed { allowance += 1 }
+
+  var shares = requests.map(request => Share {
+    units: min(request.demand, request.guarantee),
+    allowance,
+    earned: 0,
+    spent: 0,
+    credit: request.credit + allowance,
+  })
+
+  for _ in shares.sum(share => Int(share.units))..capacity {
+    borrowers = users.filter(i => shares[i].units < requests[i].demand and shares[i].credit > 0)
+    borrower = borrowers.min_by(i => (-shares[i].credit, i)) else break
+    shares[borrower].units += 1
+    shares[borrower].spent += 1
+    shares[borrower].credit -= 1
+
+    lenders = users.filter(i => shares[i].units + shares[i].earned < requests[i].guarantee)
+    if lenders.min_by(i => (shares[i].credit, i)) is some(lender) {
+      shares[lender].earned += 1
+      shares[lender].credit += 1
+    }
+  }
+
+  shares
+}

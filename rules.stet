@@ -1,0 +1,70 @@
+// The rules of a round, as its users would check them from what went in and what came out. They
+// call none of the code that they judge. Each expects one share for each request.
+
+part of fairshares
+
+pub spec fn meets_guarantees(requests: [Request], shares: [Share]) -> Bool {
+  shares.size == requests.size
+    and every i, request in requests { shares[i].units >= min(request.demand, request.guarantee) }
+}
+
+pub spec fn stays_within_limits(capacity: Int, requests: [Request], shares: [Share]) -> Bool {
+  shares.size == requests.size
+    and shares.sum(share => share.units) <= capacity
+    and every i, request in requests { shares[i].units <= request.demand }
+}
+
+// If any capacity is idle, then everyone is either satisfied or out of credit.
+pub spec fn wastes_nothing(capacity: Int, requests: [Request], shares: [Share]) -> Bool {
+  shares.size == requests.size
+    and if shares.sum(share => share.units) < capacity {
+      every i, request in requests { shares[i].units == request.demand or shares[i].credit == 0 }
+    }
+}
+
+// Each balance adds up, and each entry in it has a reason. Every credit that's spent goes to a
+// lender, until the lenders have been paid for all that they left unused.
+pub spec fn accounts_for_credit(capacity: Int, requests: [Request], shares: [Share]) -> Bool {
+  shares.size == requests.size
+    and (every i, request in requests {
+      share = shares[i]
+      share.credit == request.credit + share.allowance + share.earned - share.spent
+        and share.allowance == unguaranteed(capacity, requests).ceil_div(requests.size)
+        and share.spent == max(share.units - request.guarantee, 0)
+        and share.earned <= unused(request)
+    })
+    and shares.sum(share => share.earned)
+      == min(shares.sum(share => share.spent), requests.sum(request => unused(request)))
+}
+
+// When anyone bought their last unit, nobody who's still waiting was ahead of them in credit.
+pub spec fn serves_richest_first(requests: [Request], shares: [Share]) -> Bool {
+  shares.size == requests.size and every i, served in shares {
+    every j, waiting in shares {
+      if served.spent > 0 and waiting.units < requests[j].demand {
+        served.credit + 1 > waiting.credit or (served.credit + 1 == waiting.credit and i < j)
+      }
+    }
+  }
+}
+
+// When anyone earned their last credit, nobody who still has units to lend was poorer.
+pub spec fn rewards_poorest_first(requests: [Request], shares: [Share]) -> Bool {
+  shares.size == requests.size and every i, paid in shares {
+    every j, waiting in shares {
+      if paid.earned > 0 and waiting.earned < unused(requests[j]) {
+        paid.credit - 1 < waiting.credit or (paid.credit - 1 == waiting.credit and i < j)
+      }
+    }
+  }
+}
+
+pub spec fn is_near_max_credit(capacity: Int, requests: [Request]) -> Bool {
+  any request in requests { request.credit + capacity > max_credit }
+}
+
+pub spec fn unguaranteed(capacity: Int, requests: [Request]) -> Int {
+  capacity - requests.sum(request => request.guarantee)
+}
+
+spec fn unused(request: Request) -> Int { max(request.guarantee - request.demand, 0) }
