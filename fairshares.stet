@@ -19,6 +19,7 @@ pub data Request { guarantee: Units, credit: Credit, demand: Units }
 // What one user gets from a round.
 pub data Share {
   units: Units,      // The allocation.
+  afresh: Units,     // For comparison, the allocation if the round were divided with no memory.
   allowance: Units,  // Credit that every user was given before the round.
   earned: Units,     // Credit for the units of this user's guarantee that others borrowed.
   spent: Units,      // Credit paid for the units above this user's guarantee.
@@ -46,6 +47,7 @@ pub fn divide(capacity: Units, requests: [Request]) -> List<Share> fails Problem
   claim if succeeds { accounts_for_credit(capacity, requests, result) }
   claim if succeeds { serves_richest_first(requests, result) }
   claim if succeeds { rewards_poorest_first(requests, result) }
+  claim if succeeds { compares_with_equal_split(capacity, requests, result) }
 
   guaranteed = requests.sum(request => i128(request.guarantee))
   if guaranteed > capacity { fail :overcommitted }
@@ -58,24 +60,35 @@ pub fn divide(capacity: Units, requests: [Request]) -> List<Share> fails Problem
   allowance: Units = (capacity - Int(guaranteed)).ceil_div(requests.size)
   spare: Units = capacity - requests.sum(request => request.assured())
   spent = fill(requests.map(request => request.as_borrower(allowance)), spare)
-  earned = fill(requests.map(request => request.as_lender()), spent.sum())
+  lenders = requests.map(request => request.as_lender())
+  earned = fill(lenders, spent.sum())
+  equal_parts = fill(requests.map(request => Vessel { floor: 0, room: request.excess() }), spare)
 
-  List.filled_by(requests.size, i => Share {
+  shares = List.filled_by(requests.size, i => Share {
     units: requests[i].assured() + spent[i],
+    afresh: requests[i].assured() + equal_parts[i],
     allowance,
     earned: earned[i],
     spent: spent[i],
     credit: requests[i].credit + allowance + earned[i] - spent[i],
   })
+
+  // Naming these totals keeps the proof quick.
+  prove shares.sum(share => share.spent) == spent.sum()
+  prove shares.sum(share => share.earned) == earned.sum()
+  prove lenders.sum(lender => lender.room) == requests.sum(request => unused(request))
+  shares
 }
 
 // The units that this user gets whatever the others do.
 fn Request.assured(self) -> Units { min(@demand, @guarantee) }
 
+fn Request.excess(self) -> Units { @demand - @assured() }
+
 // The richest borrower is lowest, and each unit that it pays for raises it by one. The floor can
 // leave out the allowance, since that's the same for everyone.
 fn Request.as_borrower(self, allowance: Units) -> Vessel {
-  Vessel { floor: -@credit, room: Int(min(i128(@demand - @assured()), @credit + allowance)) }
+  Vessel { floor: -@credit, room: Int(min(i128(@excess()), @credit + allowance)) }
 }
 
 // The poorest lender is lowest, and each credit that it earns raises it by one.

@@ -10,8 +10,8 @@ fn credits(shares: [Share]) -> List<i128> { shares.map(share => i128(share.credi
 
 test "a borrower pays the lender of an unused guarantee" {
   expect divide(8, [request(4, 5, 7), request(4, 0, 1)]) == [
-    Share { units: 7, allowance: 0, earned: 0, spent: 3, credit: 2 },
-    Share { units: 1, allowance: 0, earned: 3, spent: 0, credit: 3 },
+    Share { units: 7, afresh: 7, allowance: 0, earned: 0, spent: 3, credit: 2 },
+    Share { units: 1, afresh: 1, allowance: 0, earned: 3, spent: 0, credit: 3 },
   ]
 }
 
@@ -37,7 +37,13 @@ test "the allowance pays for all of the unguaranteed capacity, even if it doesn'
 
 test "lenders are paid before unguaranteed capacity is used" {
   shares = divide(10, [request(2, 0, 5), request(2, 0, 0)])
-  expect shares[1] == Share { units: 0, allowance: 3, earned: 2, spent: 0, credit: 5 }
+  expect shares[1] == Share { units: 0, afresh: 0, allowance: 3, earned: 2, spent: 0, credit: 5 }
+}
+
+test "the fresh division ignores credit, and splits what's above the guarantees equally" {
+  shares = divide(12, [request(3, 0, 20), request(0, 50, 20), request(0, 0, 1), request(4, 0, 1)])
+  expect units(shares) == [3, 8, 0, 1]
+  expect shares.map(share => Int(share.afresh)) == [7, 3, 1, 1]
 }
 
 test "a round with no users or no capacity" {

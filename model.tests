@@ -10,6 +10,7 @@ pub fn divide(capacity: Int, requests: [Request]) -> List<Share> {
 
   var shares = requests.map(request => Share {
     units: min(request.demand, request.guarantee),
+    afresh: min(request.demand, request.guarantee),
     allowance,
     earned: 0,
     spent: 0,
@@ -28,6 +29,12 @@ pub fn divide(capacity: Int, requests: [Request]) -> List<Share> {
       shares[lender].earned += 1
       shares[lender].credit += 1
     }
+  }
+
+  for _ in shares.sum(share => Int(share.afresh))..capacity {
+    wanting = users.filter(i => shares[i].afresh < requests[i].demand)
+    next = wanting.min_by(i => (shares[i].afresh - requests[i].guarantee, i)) else break
+    shares[next].afresh += 1
   }
 
   shares

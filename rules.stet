@@ -59,6 +59,24 @@ pub spec fn rewards_poorest_first(requests: [Request], shares: [Share]) -> Bool 
   }
 }
 
+// The fresh division meets guarantees, and splits all the rest as equally as demands allow.
+pub spec fn compares_with_equal_split(capacity: Int, requests: [Request], shares: [Share]) -> Bool {
+  shares.size == requests.size
+    and shares.sum(share => share.afresh) == min(capacity, requests.sum(request => request.demand))
+    and (every i, request in requests {
+      min(request.demand, request.guarantee) <= shares[i].afresh <= request.demand
+    })
+    and every i, served in shares {
+      every j, waiting in shares {
+        extra = served.afresh - requests[i].guarantee
+        other_extra = waiting.afresh - requests[j].guarantee
+        if extra > 0 and waiting.afresh < requests[j].demand {
+          extra <= other_extra or (extra == other_extra + 1 and i < j)
+        }
+      }
+    }
+}
+
 pub spec fn is_near_max_credit(capacity: Int, requests: [Request]) -> Bool {
   any request in requests { request.credit + capacity > max_credit }
 }
