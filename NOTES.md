@@ -26,5 +26,5 @@ SPEC.md is a brief, and leaves these to the owner. Each says what the package do
 
 ## Other rules
 - Priority is decided unit by unit, so two borrowers take turns once their credit is level.
-- A tie goes to the user who comes first. That holds for borrowers, for lenders, and for the odd
+- A tie goes to the user who was added first. That holds for borrowers, for lenders, and for the odd
   units of a fresh division.

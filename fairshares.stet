@@ -3,7 +3,7 @@
 
 pub module
 
-part rules
+part pool, rules
 
 import ./amounts
 import ./water { Vessel, fill }
@@ -26,18 +26,21 @@ pub data Share {
   credit: Credit,    // The balance to bring to the next round.
 }
 
-pub type Problem = overcommitted | too_much_credit
+pub type Problem = overcommitted | too_much_credit | name_taken(Text) | unknown_user(Text)
 
 Problem is Shown {
   fn text(self) -> Text {
     match self {
       :overcommitted => "the guarantees add up to more than the capacity"
       :too_much_credit => "a user's credit is too close to max_credit for another round"
+      :name_taken(name) => "the pool already has a user named {name}"
+      :unknown_user(name) => "the pool has no user named {name}"
     }
   }
 }
 
-// Divides one round's capacity, and returns a share for each request, in the same order.
+// Divides one round's capacity, and returns a share for each request, in the same order. This is
+// for callers who store the credits themselves. A Pool remembers them for you.
 pub fn divide(capacity: Units, requests: [Request]) -> List<Share> fails Problem {
   claim fails == (unguaranteed(capacity, requests) < 0 or is_near_max_credit(capacity, requests))
   claim if succeeds { result.size == requests.size }

@@ -1,0 +1,135 @@
+// A pool remembers its users' guarantees and credit from one round to the next.
+
+part of fairshares
+
+pub data Account { guarantee: Units, credit: Credit, opening_credit: Credit, totals: Totals }
+
+// The sums of a user's shares, over all the rounds since they were added.
+pub data Totals {
+  units: i128 = 0,
+  afresh: i128 = 0,
+  allowance: i128 = 0,
+  earned: i128 = 0,
+  spent: i128 = 0,
+}
+
+pub type Pool {
+  pub readonly capacity: Units,
+  pub readonly guaranteed: Units,             // The sum of all the guarantees.
+  pub readonly accounts: Map<Text, Account>,  // By name, in the order that they were added.
+}
+  claim @guaranteed == @accounts.values().sum(account => account.guarantee)
+  claim @guaranteed <= @capacity
+  claim every _, account in @accounts { account.is_balanced() }
+
+pub fn Pool.new(capacity: Units) -> Pool {
+  claim result.capacity == capacity and result.accounts.is_empty()
+
+  Pool { capacity, guaranteed: 0, accounts: Map() }
+}
+
+// The credit is how many units the user can borrow before earning any. If all the capacity is
+// guaranteed and nobody starts with credit, then nobody can ever borrow.
+pub fn Pool.add_user(edit self, name: Str, guarantee: Units, credit: Credit) fails Problem {
+  claim fails == ((old @accounts).has(name) or old @guaranteed + guarantee > @capacity)
+  claim if fails { identical(self, old self) }
+  claim if succeeds {
+    @accounts.get(name) == Account { guarantee, credit, opening_credit: credit, totals: Totals {} }
+  }
+
+  claim @capacity == old @capacity and leaves_others_alone(old self, self, name)
+
+  if @accounts.has(name) { fail :name_taken(name) }
+  if guarantee > @capacity - @guaranteed { fail :overcommitted }
+  @accounts[name] = Account { guarantee, credit, opening_credit: credit, totals: Totals {} }
+  @guaranteed += guarantee
+}
+
+// Divides the capacity, updates the accounts, and returns every user's share. A user who isn't in
+// `demands` wants nothing this round.
+pub fn Pool.run_round(edit self, demands: Map<Text, Units>) -> Map<Text, Share> fails Problem {
+  spec before = old @accounts
+  spec asked = before.entry_list().map(user => Request {
+    guarantee: user.value.guarantee,
+    credit: user.value.credit,
+    demand: demands.get(user.key) else 0,
+  })
+
+  claim fails
+    == ((any name, _ in demands { not before.has(name) }) or is_near_max_credit(@capacity, asked))
+  claim if fails { identical(self, old self) }
+  claim @capacity == old @capacity and @accounts.keys() == before.keys()
+  claim if succeeds {
+    result.keys() == before.keys() and result.values() == divide(@capacity, asked)
+  }
+
+  claim if succeeds {
+    every i in 0..before.size {
+      is_recorded(result.value_at(i), before.value_at(i), @accounts.value_at(i))
+    }
+  }
+
+  for name, _ in demands {
+    if not @accounts.has(name) { fail :unknown_user(name) }
+  }
+
+  requests = @accounts.map((name, account) => Request {
+    guarantee: account.guarantee,
+    credit: account.credit,
+    demand: demands.get(name) else 0,
+  })
+
+  prove requests == asked
+  shares = divide(@capacity, requests)
+  var by_name = Map<Text, Share>()
+  by_name.reserve(shares.size)
+  for at, share in shares {
+    invariant by_name.size == at and @accounts.size == before.size
+    invariant every i in 0..before.size { @accounts.key_at(i) == before.key_at(i) }
+    invariant every i in 0..at {
+      by_name.key_at(i) == before.key_at(i) and by_name.value_at(i) == shares[i]
+    }
+
+    invariant every i in 0..at {
+      is_recorded(shares[i], before.value_at(i), @accounts.value_at(i))
+    }
+
+    invariant every i in at..before.size { @accounts.value_at(i) == before.value_at(i) }
+
+    @accounts.value_at(at).record(share)
+    by_name[@accounts.key_at(at)] = share
+  }
+
+  by_name
+}
+
+// A total would take 2^64 rounds to overflow.
+fn Account.record(edit self, share: Share) {
+  @credit = share.credit
+  @totals.units += share.units
+  @totals.afresh += share.afresh
+  @totals.allowance += share.allowance
+  @totals.earned += share.earned
+  @totals.spent += share.spent
+}
+
+pub spec fn Account.is_balanced(self) -> Bool {
+  @credit == @opening_credit + @totals.allowance + @totals.earned - @totals.spent
+}
+
+pub spec fn is_recorded(share: Share, before: Account, after: Account) -> Bool {
+  after.guarantee == before.guarantee
+    and after.opening_credit == before.opening_credit
+    and after.credit == share.credit
+    and after.totals.units == before.totals.units + share.units
+    and after.totals.afresh == before.totals.afresh + share.afresh
+    and after.totals.allowance == before.totals.allowance + share.allowance
+    and after.totals.earned == before.totals.earned + share.earned
+    and after.totals.spent == before.totals.spent + share.spent
+}
+
+pub spec fn leaves_others_alone(before: Pool, after: Pool, name: Str) -> Bool {
+  every other: Text {
+    other == name or after.accounts.get(other) == before.accounts.get(other)
+  }
+}

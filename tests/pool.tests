@@ -1,0 +1,71 @@
+import fairshares { Account, Pool, Totals, Units, max_credit }
+
+fn pool_of(capacity: Units, names: [Str], guarantee: Units, credit: Units) -> Pool {
+  var pool = Pool.new(capacity)
+  for name in names { pool.add_user(name, guarantee, credit) }
+  pool
+}
+
+test "over five uneven rounds, memory evens out what fresh divisions don't" {
+  var pool = pool_of(6, ["a", "b", "c"], 1, 6)
+  rounds = [
+    ([3, 2, 1], [3, 2, 1]),
+    ([3, 0, 0], [3, 0, 0]),
+    ([0, 3, 0], [0, 3, 0]),
+    ([2, 2, 4], [1, 1, 4]),
+    ([2, 3, 5], [1, 2, 3]),
+  ]
+
+  for (wanted, expected) in rounds {
+    shares = pool.run_round(Map.of_pairs([("a", wanted[0]), ("b", wanted[1]), ("c", wanted[2])]))
+    expect shares.map((_, share) => Int(share.units)) == expected
+  }
+
+  expect pool.accounts.map((_, account) => account.totals.units) == [8, 8, 8]
+  expect pool.accounts.map((_, account) => account.totals.afresh) == [10, 9, 5]
+  expect pool.accounts.all((_, account) => account.credit == 8)
+}
+
+test "a user with no demand lends their whole guarantee" {
+  var pool = pool_of(10, ["a", "b"], 4, 9)
+  expect pool.run_round(Map.of_pairs([("b", 10)]))["a"].units == 0
+  expect pool.accounts["a"] == Account {
+    guarantee: 4,
+    credit: 14,
+    opening_credit: 9,
+    totals: Totals { allowance: 1, earned: 4 },
+  }
+}
+
+test "ties go by the order that users were added in, and not the order of the demands" {
+  var pool = pool_of(1, ["b", "a"], 0, 0)
+  expect pool.run_round(Map.of_pairs([("a", 1), ("b", 1)]))["b"].units == 1
+}
+
+test "users take turns at a unit that can't be split" {
+  var pool = pool_of(1, ["a", "b", "c"], 0, 0)
+  for _ in 0..300 {
+    _ = pool.run_round(Map.of_pairs([("a", 1), ("b", 1), ("c", 1)]))
+  }
+
+  expect pool.accounts.all((_, account) => account.totals.units == 100)
+}
+
+test "credit and totals go on past the largest Int" {
+  most = Int.max_value()
+  var pool = pool_of(most, ["a", "b"], 0, 0)
+  for _ in 0..4 { _ = pool.run_round(Map.of_pairs([("a", most / 2)])) }
+  expect pool.accounts["a"].totals.units == i128(most / 2) * 4
+  expect pool.accounts["b"].credit == i128(most / 2 + 1) * 4
+}
+
+test "a call that's refused changes nothing" {
+  var pool = pool_of(10, ["a"], 4, 9)
+  pool.add_user("rich", 0, max_credit)
+  before = copy pool.accounts
+  expect pool.add_user("a", 0, 0) fails :name_taken("a")
+  expect pool.add_user("b", 7, 0) fails :overcommitted
+  expect pool.run_round(Map.of_pairs([("a", 1), ("b", 1)])) fails :unknown_user("b")
+  expect pool.run_round(Map.of_pairs([("a", 1)])) fails :too_much_credit
+  expect pool.accounts == before and pool.guaranteed == 4
+}
