@@ -28,3 +28,5 @@ SPEC.md is a brief, and leaves these to the owner. Each says what the package do
 - Priority is decided unit by unit, so two borrowers take turns once their credit is level.
 - A tie goes to the user who was added first. That holds for borrowers, for lenders, and for the odd
   units of a fresh division.
+- A user's credit leaves with them. Adding the same name again opens a new account, last in order.
+- Changing a guarantee or the capacity leaves all credit as it was.

@@ -45,6 +45,59 @@ pub fn Pool.add_user(edit self, name: Str, guarantee: Units, credit: Credit) fai
   @guaranteed += guarantee
 }
 
+// Returns the user's final account. Their credit leaves with them.
+pub fn Pool.remove_user(edit self, name: Str) -> Account fails Problem {
+  claim fails == not (old @accounts).has(name)
+  claim if fails { identical(self, old self) }
+  claim if succeeds {
+    (old @accounts).get(name) == result and not @accounts.has(name)
+  }
+
+  claim @capacity == old @capacity and leaves_others_alone(old self, self, name)
+
+  account = @accounts.get(name) else fail :unknown_user(name)
+
+  // swap_remove would be quicker, but would change who wins a tie.
+  @accounts.retain((other, _) => other != name)
+  @guaranteed -= account.guarantee
+  account
+}
+
+pub fn Pool.set_guarantee(edit self, name: Str, guarantee: Units) fails Problem {
+  claim if (old @accounts).get(name) is some(was) {
+    fails == (old @guaranteed - was.guarantee + guarantee > @capacity)
+      and (fails or @accounts.get(name) == Account { ..was, guarantee })
+  } else {
+    fails
+  }
+
+  claim if fails { identical(self, old self) }
+  claim @capacity == old @capacity and leaves_others_alone(old self, self, name)
+
+  edit account = @accounts.get(name) else fail :unknown_user(name)
+  others = @guaranteed - account.guarantee
+  if guarantee > @capacity - others { fail :overcommitted }
+  account.guarantee = guarantee
+  @guaranteed = others + guarantee
+}
+
+pub fn Pool.set_capacity(edit self, capacity: Units) fails Problem {
+  claim fails == (capacity < @guaranteed)
+  claim identical(self, if fails { old self } else { Pool { ..old self, capacity } })
+
+  if capacity < @guaranteed { fail :overcommitted }
+  @capacity = capacity
+}
+
+// Rounds down, and returns none if there are no users. Balances tend to grow over time, so this is
+// the opening credit that puts a latecomer neither ahead of the others nor behind them.
+pub fn Pool.average_credit(self) -> Credit? {
+  if @accounts.is_empty() { return none }
+  var total: i128 = 0
+  for _, account in @accounts { total += account.credit }
+  total / @accounts.size
+}
+
 // Divides the capacity, updates the accounts, and returns every user's share. A user who isn't in
 // `demands` wants nothing this round.
 pub fn Pool.run_round(edit self, demands: Map<Text, Units>) -> Map<Text, Share> fails Problem {

@@ -1,4 +1,5 @@
-import fairshares { Account, Pool, Totals, Units, max_credit }
+import fairshares { Account, Pool, Request, Totals, Units, max_credit }
+import ../model
 
 fn pool_of(capacity: Units, names: [Str], guarantee: Units, credit: Units) -> Pool {
   var pool = Pool.new(capacity)
@@ -68,4 +69,92 @@ test "a call that's refused changes nothing" {
   expect pool.run_round(Map.of_pairs([("a", 1), ("b", 1)])) fails :unknown_user("b")
   expect pool.run_round(Map.of_pairs([("a", 1)])) fails :too_much_credit
   expect pool.accounts == before and pool.guaranteed == 4
+}
+
+test "a latecomer can start with the average credit" {
+  expect Pool.new(5).average_credit() is none
+  var pool = pool_of(5, ["a"], 0, 2)
+  pool.add_user("b", 0, 7)
+  expect pool.average_credit() == 4
+}
+
+test "a removal frees the guarantee, and keeps the others in order" {
+  var pool = pool_of(6, ["a", "b", "c"], 2, 5)
+  expect pool.set_capacity(4) fails :overcommitted
+  expect pool.remove_user("a").credit == 5
+  expect pool.remove_user("a") fails :unknown_user("a")
+  pool.set_capacity(4)
+  expect pool.accounts.keys() == ["b", "c"]
+}
+
+type Name = ann | bob | cat
+type Small = Int where 0 <= it <= 12
+
+type Step =
+  | add(Name, Small, Small)
+  | remove(Name)
+  | guarantee(Name, Small)
+  | capacity(Small)
+  | round(List<Small>)
+
+data Member { name: Name, guarantee: Int, credit: i128 }
+
+test "a pool matches the model while its users, guarantees and capacity change" (
+  steps: List<Step>,
+) {
+  var pool = Pool.new(12), capacity = 12, members = List<Member>()
+  for step in steps {
+    guaranteed = members.sum(member => member.guarantee)
+    match step {
+      :add(name, guarantee, credit) => if members.any(member => member.name == name) {
+        expect pool.add_user(name.name, guarantee, credit) fails :name_taken(_)
+      } else if guaranteed + guarantee > capacity {
+        expect pool.add_user(name.name, guarantee, credit) fails :overcommitted
+      } else {
+        pool.add_user(name.name, guarantee, credit)
+        members.push(Member { name, guarantee, credit })
+      }
+      :remove(name) => if members.find_where(member => member.name == name) is some(at) {
+        expect pool.remove_user(name.name).credit == members.remove(at).credit
+      } else {
+        expect pool.remove_user(name.name) fails :unknown_user(_)
+      }
+      :guarantee(name, guarantee) => match members.find_where(member => member.name == name) {
+        none => expect pool.set_guarantee(name.name, guarantee) fails :unknown_user(_)
+        some(at) => if guaranteed - members[at].guarantee + guarantee > capacity {
+          expect pool.set_guarantee(name.name, guarantee) fails :overcommitted
+        } else {
+          pool.set_guarantee(name.name, guarantee)
+          members[at].guarantee = guarantee
+        }
+      }
+      :capacity(units) => if units < guaranteed {
+        expect pool.set_capacity(units) fails :overcommitted
+      } else {
+        pool.set_capacity(units)
+        capacity = units
+      }
+      :round(wanted) => run_both(edit pool, capacity, edit members, wanted)
+    }
+
+    expect pool.accounts.map(
+      (name, account) => (copy name, Int(account.guarantee), i128(account.credit))
+    ) == members.map(member => (copy member.name.name, member.guarantee, member.credit))
+  }
+}
+
+// Members beyond the end of `wanted` are left out of the demands.
+fn run_both(edit pool: Pool, capacity: Int, edit members: List<Member>, wanted: [Small]) {
+  var demands = Map<Text, Units>(), requests = List<Request>()
+  for at, member in members {
+    if at < wanted.size { demands[member.name.name] = wanted[at] }
+    demand = wanted.get(at) else 0
+    requests.push(Request { guarantee: member.guarantee, credit: member.credit, demand })
+  }
+
+  shares = pool.run_round(demands)
+  for at, expected in model.divide(capacity, requests) {
+    expect shares[members[at].name.name] == expected
+    members[at].credit = expected.credit
+  }
 }
