@@ -42,6 +42,8 @@ Problem is Shown {
 // Divides one round's capacity, and returns a share for each request, in the same order. This is
 // for callers who store the credits themselves. A Pool remembers them for you.
 pub fn divide(capacity: Units, requests: [Request]) -> List<Share> fails Problem {
+  claim never panics
+  claim terminates
   claim fails == (unguaranteed(capacity, requests) < 0 or is_near_max_credit(capacity, requests))
   claim if succeeds { result.size == requests.size }
   claim if succeeds { meets_guarantees(requests, result) }
@@ -61,7 +63,7 @@ pub fn divide(capacity: Units, requests: [Request]) -> List<Share> fails Problem
 
   // Rounding up treats everyone alike, and gives out enough to pay for every unit.
   allowance: Units = (capacity - Int(guaranteed)).ceil_div(requests.size)
-  spare: Units = capacity - requests.sum(request => request.assured())
+  spare = Units(capacity - requests.sum(request => i128(request.assured())))
   spent = fill(requests.map(request => request.as_borrower(allowance)), spare)
   lenders = requests.map(request => request.as_lender())
   earned = fill(lenders, spent.sum())

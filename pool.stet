@@ -92,6 +92,11 @@ pub fn Pool.set_capacity(edit self, capacity: Units) fails Problem {
 // Rounds down, and returns none if there are no users. Balances tend to grow over time, so this is
 // the opening credit that puts a latecomer neither ahead of the others nor behind them.
 pub fn Pool.average_credit(self) -> Credit? {
+  claim (result is none) == @accounts.is_empty()
+  claim if result is some(average) {
+    average == @accounts.values().sum(account => account.credit) / @accounts.size
+  }
+
   if @accounts.is_empty() { return none }
   var total: i128 = 0
   for _, account in @accounts { total += account.credit }
