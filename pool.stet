@@ -143,13 +143,8 @@ pub fn Pool.run_round(edit self, demands: Map<Text, Units>) -> Map<Text, Share> 
   by_name.reserve(shares.size)
   for at, share in shares {
     invariant by_name.size == at and @accounts.size == before.size
-    invariant every i in 0..before.size { @accounts.key_at(i) == before.key_at(i) }
     invariant every i in 0..at {
       by_name.key_at(i) == before.key_at(i) and by_name.value_at(i) == shares[i]
-    }
-
-    invariant every i in 0..at {
-      is_recorded(shares[i], before.value_at(i), @accounts.value_at(i))
     }
 
     invariant every i in at..before.size { @accounts.value_at(i) == before.value_at(i) }

@@ -68,8 +68,9 @@ fn level_reached(vessels: [Vessel], amount: Units) -> Level? {
     high = max(high, vessel.floor + vessel.room)
   }
 
-  prove volume_of(vessels, high) == vessels.sum(vessel => vessel.room)
+  // Every vessel is empty at `low` and full at `high`, so the level is between them.
   prove volume_of(vessels, low) == 0
+  prove volume_of(vessels, high) == vessels.sum(vessel => vessel.room)
   if volume(vessels, high) <= amount { return none }
   while high - low > 1 {
     invariant low < high and volume_of(vessels, low) <= amount < volume_of(vessels, high)
