@@ -85,8 +85,8 @@ For a pool:
   they've spent. The guarantees never exceed the capacity.
 - A call is refused only for the reasons above, and then changes nothing. Adding, removing or changing
   one user leaves the others' accounts alone.
+- No call changes the order of the users who stay, and a newcomer goes last.
 
-These are only tested: which failure a refused call gives, and that users keep their order as others
-are added, removed or changed. The tests also compare `divide` and pools with a model that lends one
+Which failure a refused call gives is only tested. The tests also compare `divide` and pools with a model that lends one
 unit at a time. A pool's own arithmetic, such as its running totals, is checked for overflow at run
 time.

@@ -22,6 +22,9 @@ pub type Pool {
   claim @guaranteed <= @capacity
   claim every _, account in @accounts { account.is_balanced() }
 
+  // Each call below says exactly what it does to the order. This also binds any that's added later.
+  claim every method { keeps_order(old @accounts, @accounts) }
+
 pub fn Pool.new(capacity: Units) -> Pool {
   claim result.capacity == capacity and result.accounts.is_empty()
 
@@ -38,6 +41,7 @@ pub fn Pool.add_user(edit self, name: Str, guarantee: Units, credit: Credit) fai
   }
 
   claim @capacity == old @capacity and leaves_others_alone(old self, self, name)
+  claim if succeeds { @accounts.keys() == (old @accounts).keys() + [name] }
 
   if @accounts.has(name) { fail :name_taken(name) }
   if guarantee > @capacity - @guaranteed { fail :overcommitted }
@@ -54,6 +58,7 @@ pub fn Pool.remove_user(edit self, name: Str) -> Account fails Problem {
   }
 
   claim @capacity == old @capacity and leaves_others_alone(old self, self, name)
+  claim @accounts.keys() == (old @accounts).keys().filter(other => other != name)
 
   account = @accounts.get(name) else fail :unknown_user(name)
 
@@ -73,6 +78,7 @@ pub fn Pool.set_guarantee(edit self, name: Str, guarantee: Units) fails Problem 
 
   claim if fails { identical(self, old self) }
   claim @capacity == old @capacity and leaves_others_alone(old self, self, name)
+  claim @accounts.keys() == (old @accounts).keys()
 
   edit account = @accounts.get(name) else fail :unknown_user(name)
   others = @guaranteed - account.guarantee
@@ -185,4 +191,11 @@ pub spec fn leaves_others_alone(before: Pool, after: Pool, name: Str) -> Bool {
   every other: Text {
     other == name or after.accounts.get(other) == before.accounts.get(other)
   }
+}
+
+// The order decides every tie. Those who stay keep theirs, and any newcomer comes after them all.
+pub spec fn keeps_order(before: Map<Text, Account>, after: Map<Text, Account>) -> Bool {
+  stayed = before.keys().filter(name => after.has(name))
+  joined = after.keys().filter(name => not before.has(name))
+  after.keys() == stayed + joined
 }

@@ -87,7 +87,33 @@ test "a removal frees the guarantee, and keeps the others in order" {
   expect pool.accounts.keys() == ["b", "c"]
 }
 
-type Name = ann | bob | cat
+test "after users leave, return and change, ties still go to whoever was added first" {
+  var pool = pool_of(6, ["f", "e", "d", "c", "b", "a"], 1, 9)
+  _ = pool.remove_user("e")
+  _ = pool.remove_user("c")
+  pool.add_user("e", 0, 9)
+  for name in ["a", "b", "d", "f"] { pool.set_guarantee(name, 0) }
+
+  winners = each(0..=5)
+  pool.set_capacity(winners)
+  shares = pool.run_round(Map.of(["a", "b", "d", "e", "f"], name => (copy name, Units(1))))
+  in_order: List<Text> = ["f", "d", "b", "a", "e"]
+  expect shares.keys() == in_order
+  expect shares.filter((_, share) => share.units == 1).keys() == in_order[..winners]
+}
+
+test "a user who leaves and returns has a new account" {
+  var pool = pool_of(10, ["a", "b"], 4, 9)
+  _ = pool.run_round(Map.of_pairs([("b", 10)]))
+  expect pool.remove_user("a").credit == 14
+  pool.add_user("a", 1, 2)
+  expect pool.accounts["a"]
+    == Account { guarantee: 1, credit: 2, opening_credit: 2, totals: Totals {} }
+}
+
+// These aren't in alphabetical order, so that sorting the users would show.
+type Name = hal | cat | fay | ann | gus | dee | bob | eve
+type Founders = Int where 0 <= it <= 8
 type Small = Int where 0 <= it <= 12
 
 type Step =
@@ -100,9 +126,17 @@ type Step =
 data Member { name: Name, guarantee: Int, credit: i128 }
 
 test "a pool matches the model while its users, guarantees and capacity change" (
+  founders: Founders,
   steps: List<Step>,
 ) {
   var pool = Pool.new(12), capacity = 12, members = List<Member>()
+
+  // Drawn steps alone would seldom build a large pool. The founders are alike, so that they tie.
+  for name in Name.all[..founders] {
+    pool.add_user(name.name, 1, 3)
+    members.push(Member { name, guarantee: 1, credit: 3 })
+  }
+
   for step in steps {
     guaranteed = members.sum(member => member.guarantee)
     match step {
