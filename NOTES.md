@@ -30,3 +30,7 @@ SPEC.md is a brief, and leaves these to the owner. Each says what the package do
   units of a fresh division.
 - A user's credit leaves with them. Adding the same name again opens a new account, last in order.
 - Changing a guarantee or the capacity leaves all credit as it was.
+- If a call has two things wrong with it, a taken or unknown name is reported before `:overcommitted`,
+  and either before `:too_much_credit`. A round reports the first unknown name in its demands, even if
+  that name wants nothing.
+- Names are compared exactly, so case and spaces matter.

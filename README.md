@@ -77,16 +77,18 @@ For every round that `divide` accepts (rules.stet has the exact wording):
 - The richest borrowers are served first, and the poorest lenders are rewarded first.
 - `afresh` meets the guarantees, and splits the rest as equally as the demands allow.
 
-`divide` refuses a round only if it's overcommitted or has too much credit, and never panics or hangs.
+`divide` refuses a round exactly when it's overcommitted or has too much credit, and its failure says
+which. It never panics or hangs.
 
 For a pool:
 - A round gives each user the share that `divide` does for the stored accounts, and records it.
 - A user's credit always equals their opening credit, plus all allowances and earnings, less all that
   they've spent. The guarantees never exceed the capacity.
-- A call is refused only for the reasons above, and then changes nothing. Adding, removing or changing
-  one user leaves the others' accounts alone.
+- A call is refused exactly for the reasons above. It then gives the failure for that reason, with
+  the name that was at fault, and changes nothing.
+- Adding, removing or changing one user leaves the others' accounts alone.
 - No call changes the order of the users who stay, and a newcomer goes last.
 
-Which failure a refused call gives is only tested. The tests also compare `divide` and pools with a model that lends one
+The wording of a failure's message is only tested. The tests also compare `divide` and pools with a model that lends one
 unit at a time. A pool's own arithmetic, such as its running totals, is checked for overflow at run
 time.

@@ -45,6 +45,10 @@ pub fn divide(capacity: Units, requests: [Request]) -> List<Share> fails Problem
   claim never panics
   claim terminates
   claim fails == (unguaranteed(capacity, requests) < 0 or is_near_max_credit(capacity, requests))
+  claim if fails {
+    if unguaranteed(capacity, requests) < 0 { fails :overcommitted } else { fails :too_much_credit }
+  }
+
   claim if succeeds { result.size == requests.size }
   claim if succeeds { meets_guarantees(requests, result) }
   claim if succeeds { stays_within_limits(capacity, requests, result) }

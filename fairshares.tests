@@ -62,6 +62,10 @@ test "credit can reach its limit, but a round that could pass it is refused" {
   expect divide(5, [request(0, max_credit - 4, 0)]) fails :too_much_credit
 }
 
+test "a round that's overcommitted and has too much credit is refused as overcommitted" {
+  expect divide(5, [request(6, max_credit, 0)]) fails :overcommitted
+}
+
 test "the largest capacity and demands don't overflow" {
   most = Int.max_value()
   rich = request(0, max_credit - most, most)

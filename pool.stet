@@ -35,6 +35,10 @@ pub fn Pool.new(capacity: Units) -> Pool {
 // guaranteed and nobody starts with credit, then nobody can ever borrow.
 pub fn Pool.add_user(edit self, name: Str, guarantee: Units, credit: Credit) fails Problem {
   claim fails == ((old @accounts).has(name) or old @guaranteed + guarantee > @capacity)
+  claim if fails {
+    if (old @accounts).has(name) { fails :name_taken(name) } else { fails :overcommitted }
+  }
+
   claim if fails { identical(self, old self) }
   claim if succeeds {
     @accounts.get(name) == Account { guarantee, credit, opening_credit: credit, totals: Totals {} }
@@ -52,7 +56,7 @@ pub fn Pool.add_user(edit self, name: Str, guarantee: Units, credit: Credit) fai
 // Returns the user's final account. Their credit leaves with them.
 pub fn Pool.remove_user(edit self, name: Str) -> Account fails Problem {
   claim fails == not (old @accounts).has(name)
-  claim if fails { identical(self, old self) }
+  claim if fails { fails :unknown_user(name) and identical(self, old self) }
   claim if succeeds {
     (old @accounts).get(name) == result and not @accounts.has(name)
   }
@@ -70,10 +74,13 @@ pub fn Pool.remove_user(edit self, name: Str) -> Account fails Problem {
 
 pub fn Pool.set_guarantee(edit self, name: Str, guarantee: Units) fails Problem {
   claim if (old @accounts).get(name) is some(was) {
-    fails == (old @guaranteed - was.guarantee + guarantee > @capacity)
-      and (fails or @accounts.get(name) == Account { ..was, guarantee })
+    if old @guaranteed - was.guarantee + guarantee > @capacity {
+      fails :overcommitted
+    } else {
+      succeeds and @accounts.get(name) == Account { ..was, guarantee }
+    }
   } else {
-    fails
+    fails :unknown_user(name)
   }
 
   claim if fails { identical(self, old self) }
@@ -88,7 +95,7 @@ pub fn Pool.set_guarantee(edit self, name: Str, guarantee: Units) fails Problem 
 }
 
 pub fn Pool.set_capacity(edit self, capacity: Units) fails Problem {
-  claim fails == (capacity < @guaranteed)
+  claim if capacity < @guaranteed { fails :overcommitted } else { succeeds }
   claim identical(self, if fails { old self } else { Pool { ..old self, capacity } })
 
   if capacity < @guaranteed { fail :overcommitted }
@@ -121,6 +128,14 @@ pub fn Pool.run_round(edit self, demands: Map<Text, Units>) -> Map<Text, Share> 
 
   claim fails
     == ((any name, _ in demands { not before.has(name) }) or is_near_max_credit(@capacity, asked))
+  claim if fails {
+    if demands.keys().first_where(name => not before.has(name)) is some(stranger) {
+      fails :unknown_user(stranger)
+    } else {
+      fails :too_much_credit
+    }
+  }
+
   claim if fails { identical(self, old self) }
   claim @capacity == old @capacity and @accounts.keys() == before.keys()
   claim if succeeds {

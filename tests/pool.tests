@@ -71,6 +71,32 @@ test "a call that's refused changes nothing" {
   expect pool.accounts == before and pool.guaranteed == 4
 }
 
+test "a call with two things wrong is refused for the name" {
+  var pool = pool_of(10, ["a"], 4, 9)
+  pool.add_user("rich", 0, max_credit)
+  expect pool.add_user("a", 11, 0) fails :name_taken("a")
+  expect pool.set_guarantee("b", 11) fails :unknown_user("b")
+  expect pool.run_round(Map.of_pairs([("a", 1), ("z", 0), ("b", 1)])) fails :unknown_user("z")
+}
+
+test "each refusal's message says what was wrong, and names the user" {
+  var pool = pool_of(10, ["ann"], 4, 9)
+  pool.add_user("rich", 0, max_credit)
+  var messages = List<Text>()
+  pool.add_user("ann", 0, 0) catch problem { messages.push("{problem}") }
+  pool.set_guarantee("bob", 0) catch problem { messages.push("{problem}") }
+  _ = pool.remove_user("Ann ") catch problem { messages.push("{problem}") }
+  pool.set_guarantee("ann", 11) catch problem { messages.push("{problem}") }
+  _ = pool.run_round(Map()) catch problem { messages.push("{problem}") }
+  expect messages == [
+    "the pool already has a user named ann",
+    "the pool has no user named bob",
+    "the pool has no user named Ann ",
+    "the guarantees add up to more than the capacity",
+    "a user's credit is too close to max_credit for another round",
+  ]
+}
+
 test "a latecomer can start with the average credit" {
   expect Pool.new(5).average_credit() is none
   var pool = pool_of(5, ["a"], 0, 2)
@@ -141,7 +167,7 @@ test "a pool matches the model while its users, guarantees and capacity change" 
     guaranteed = members.sum(member => member.guarantee)
     match step {
       :add(name, guarantee, credit) => if members.any(member => member.name == name) {
-        expect pool.add_user(name.name, guarantee, credit) fails :name_taken(_)
+        expect pool.add_user(name.name, guarantee, credit) fails :name_taken(name.name)
       } else if guaranteed + guarantee > capacity {
         expect pool.add_user(name.name, guarantee, credit) fails :overcommitted
       } else {
@@ -151,10 +177,10 @@ test "a pool matches the model while its users, guarantees and capacity change" 
       :remove(name) => if members.find_where(member => member.name == name) is some(at) {
         expect pool.remove_user(name.name).credit == members.remove(at).credit
       } else {
-        expect pool.remove_user(name.name) fails :unknown_user(_)
+        expect pool.remove_user(name.name) fails :unknown_user(name.name)
       }
       :guarantee(name, guarantee) => match members.find_where(member => member.name == name) {
-        none => expect pool.set_guarantee(name.name, guarantee) fails :unknown_user(_)
+        none => expect pool.set_guarantee(name.name, guarantee) fails :unknown_user(name.name)
         some(at) => if guaranteed - members[at].guarantee + guarantee > capacity {
           expect pool.set_guarantee(name.name, guarantee) fails :overcommitted
         } else {
