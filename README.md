@@ -88,7 +88,8 @@ For a pool:
   the name that was at fault, and changes nothing.
 - Adding, removing or changing one user leaves the others' accounts alone.
 - No call changes the order of the users who stay, and a newcomer goes last.
+- No call hangs, and none panics unless one of a user's `totals` overflows its i128. That's checked at
+  run time, and would take more than 2^64 rounds.
 
 The wording of a failure's message is only tested. The tests also compare `divide` and pools with a model that lends one
-unit at a time. A pool's own arithmetic, such as its running totals, is checked for overflow at run
-time.
+unit at a time.

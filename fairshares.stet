@@ -3,6 +3,10 @@
 
 pub module
 
+// These also bind any call that's added later.
+must only panic explicitly
+must terminate
+
 part pool, rules
 
 import ./amounts

@@ -26,6 +26,8 @@ pub type Pool {
   claim every method { keeps_order(old @accounts, @accounts) }
 
 pub fn Pool.new(capacity: Units) -> Pool {
+  claim never panics
+  claim terminates
   claim result.capacity == capacity and result.accounts.is_empty()
 
   Pool { capacity, guaranteed: 0, accounts: Map() }
@@ -34,6 +36,8 @@ pub fn Pool.new(capacity: Units) -> Pool {
 // The credit is how many units the user can borrow before earning any. If all the capacity is
 // guaranteed and nobody starts with credit, then nobody can ever borrow.
 pub fn Pool.add_user(edit self, name: Str, guarantee: Units, credit: Credit) fails Problem {
+  claim never panics
+  claim terminates
   claim fails == ((old @accounts).has(name) or old @guaranteed + guarantee > @capacity)
   claim if fails {
     if (old @accounts).has(name) { fails :name_taken(name) } else { fails :overcommitted }
@@ -55,6 +59,8 @@ pub fn Pool.add_user(edit self, name: Str, guarantee: Units, credit: Credit) fai
 
 // Returns the user's final account. Their credit leaves with them.
 pub fn Pool.remove_user(edit self, name: Str) -> Account fails Problem {
+  claim never panics
+  claim terminates
   claim fails == not (old @accounts).has(name)
   claim if fails { fails :unknown_user(name) and identical(self, old self) }
   claim if succeeds {
@@ -73,6 +79,8 @@ pub fn Pool.remove_user(edit self, name: Str) -> Account fails Problem {
 }
 
 pub fn Pool.set_guarantee(edit self, name: Str, guarantee: Units) fails Problem {
+  claim never panics
+  claim terminates
   claim if (old @accounts).get(name) is some(was) {
     if old @guaranteed - was.guarantee + guarantee > @capacity {
       fails :overcommitted
@@ -95,6 +103,8 @@ pub fn Pool.set_guarantee(edit self, name: Str, guarantee: Units) fails Problem 
 }
 
 pub fn Pool.set_capacity(edit self, capacity: Units) fails Problem {
+  claim never panics
+  claim terminates
   claim if capacity < @guaranteed { fails :overcommitted } else { succeeds }
   claim identical(self, if fails { old self } else { Pool { ..old self, capacity } })
 
@@ -105,6 +115,8 @@ pub fn Pool.set_capacity(edit self, capacity: Units) fails Problem {
 // Rounds down, and returns none if there are no users. Balances tend to grow over time, so this is
 // the opening credit that puts a latecomer neither ahead of the others nor behind them.
 pub fn Pool.average_credit(self) -> Credit? {
+  claim never panics
+  claim terminates
   claim (result is none) == @accounts.is_empty()
   claim if result is some(average) {
     average == @accounts.values().sum(account => account.credit) / @accounts.size
@@ -112,7 +124,12 @@ pub fn Pool.average_credit(self) -> Credit? {
 
   if @accounts.is_empty() { return none }
   var total: i128 = 0
-  for _, account in @accounts { total += account.credit }
+  for _, account in @accounts {
+    invariant 0 <= total <= (@accounts.size - _rest.size()) * max_credit
+
+    total += account.credit
+  }
+
   total / @accounts.size
 }
 
@@ -126,6 +143,8 @@ pub fn Pool.run_round(edit self, demands: Map<Text, Units>) -> Map<Text, Share> 
     demand: demands.get(user.key) else 0,
   })
 
+  claim never panics except [add_to_total]
+  claim terminates
   claim fails
     == ((any name, _ in demands { not before.has(name) }) or is_near_max_credit(@capacity, asked))
   claim if fails {
@@ -177,15 +196,18 @@ pub fn Pool.run_round(edit self, demands: Map<Text, Units>) -> Map<Text, Share> 
   by_name
 }
 
-// A total would take 2^64 rounds to overflow.
 fn Account.record(edit self, share: Share) {
   @credit = share.credit
-  @totals.units += share.units
-  @totals.afresh += share.afresh
-  @totals.allowance += share.allowance
-  @totals.earned += share.earned
-  @totals.spent += share.spent
+  add_to_total(edit @totals.units, share.units)
+  add_to_total(edit @totals.afresh, share.afresh)
+  add_to_total(edit @totals.allowance, share.allowance)
+  add_to_total(edit @totals.earned, share.earned)
+  add_to_total(edit @totals.spent, share.spent)
 }
+
+// This sum is the one place where a pool may panic, so put nothing else here. A total starts at
+// zero and gains less than 2^63 in a round, so it would take more than 2^64 rounds to overflow.
+fn add_to_total(edit total: i128, amount: Units) { total += amount }
 
 pub spec fn Account.is_balanced(self) -> Bool {
   @credit == @opening_credit + @totals.allowance + @totals.earned - @totals.spent

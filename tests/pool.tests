@@ -104,6 +104,14 @@ test "a latecomer can start with the average credit" {
   expect pool.average_credit() == 4
 }
 
+test "the average of the largest credits doesn't overflow, and rounds down" {
+  var pool = Pool.new(0)
+  for user in 0..1000 { pool.add_user("user {user}", 0, max_credit) }
+  expect pool.average_credit() == max_credit
+  pool.add_user("last", 0, max_credit - 1)
+  expect pool.average_credit() == max_credit - 1
+}
+
 test "a removal frees the guarantee, and keeps the others in order" {
   var pool = pool_of(6, ["a", "b", "c"], 2, 5)
   expect pool.set_capacity(4) fails :overcommitted
