@@ -14,6 +14,11 @@ SPEC.md is a brief, and leaves these to the owner. Each says what the package do
   guarantees are lent before unguaranteed capacity, so lenders earn as much as they can.
 - **What is "dividing each round afresh"?** Guarantees are met, and the rest is split equally among
   those who want more, up to their demands, with no regard to credit.
+- **What happens when credit reaches its limit?** If any one balance plus the capacity is over
+  `max_credit`, the whole round is refused, so nobody gets even their guarantee. Cutting that balance
+  would lose credit. Rounds go on once the caller removes that user, adds them again with less, or
+  lowers the capacity. From small balances that takes about a billion rounds at the largest capacity,
+  but `add_user` accepts an opening credit that causes it at once.
 
 ## Rules that must always hold
 1. I always get the lesser of my demand and my guarantee.

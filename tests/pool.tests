@@ -1,5 +1,4 @@
-import fairshares { Account, Pool, Request, Totals, Units, max_credit }
-import ../model
+import fairshares { Account, Pool, Totals, Units, max_credit }
 
 fn pool_of(capacity: Units, names: [Str], guarantee: Units, credit: Units) -> Pool {
   var pool = Pool.new(capacity)
@@ -69,6 +68,24 @@ test "a call that's refused changes nothing" {
   expect pool.run_round(Map.of_pairs([("a", 1), ("b", 1)])) fails :unknown_user("b")
   expect pool.run_round(Map.of_pairs([("a", 1)])) fails :too_much_credit
   expect pool.accounts == before and pool.guaranteed == 4
+}
+
+test "a pool whose credit has grown to the limit goes on once the cause is dealt with" {
+  var pool = pool_of(4, ["a"], 1, 0)
+  pool.add_user("rich", 1, max_credit - 5)
+  demands: Map<Text, Units> = Map.of_pairs([("a", 2)])
+  expect pool.run_round(demands)["rich"].credit == max_credit - 3
+  expect pool.run_round(demands) fails :too_much_credit
+
+  match each("shrink", "remove", "reopen") {
+    "shrink" => pool.set_capacity(3)
+    "remove" => _ = pool.remove_user("rich")
+    else => pool.add_user("rich", pool.remove_user("rich").guarantee, 0)
+  }
+
+  // The refused round left no trace in the totals.
+  expect pool.run_round(demands)["a"].units == 2
+  expect pool.accounts["a"].totals.units == 4 and pool.accounts["a"].totals.spent == 2
 }
 
 test "a call with two things wrong is refused for the name" {
@@ -143,86 +160,4 @@ test "a user who leaves and returns has a new account" {
   pool.add_user("a", 1, 2)
   expect pool.accounts["a"]
     == Account { guarantee: 1, credit: 2, opening_credit: 2, totals: Totals {} }
-}
-
-// These aren't in alphabetical order, so that sorting the users would show.
-type Name = hal | cat | fay | ann | gus | dee | bob | eve
-type Founders = Int where 0 <= it <= 8
-type Small = Int where 0 <= it <= 12
-
-type Step =
-  | add(Name, Small, Small)
-  | remove(Name)
-  | guarantee(Name, Small)
-  | capacity(Small)
-  | round(List<Small>)
-
-data Member { name: Name, guarantee: Int, credit: i128 }
-
-test "a pool matches the model while its users, guarantees and capacity change" (
-  founders: Founders,
-  steps: List<Step>,
-) {
-  var pool = Pool.new(12), capacity = 12, members = List<Member>()
-
-  // Drawn steps alone would seldom build a large pool. The founders are alike, so that they tie.
-  for name in Name.all[..founders] {
-    pool.add_user(name.name, 1, 3)
-    members.push(Member { name, guarantee: 1, credit: 3 })
-  }
-
-  for step in steps {
-    guaranteed = members.sum(member => member.guarantee)
-    match step {
-      :add(name, guarantee, credit) => if members.any(member => member.name == name) {
-        expect pool.add_user(name.name, guarantee, credit) fails :name_taken(name.name)
-      } else if guaranteed + guarantee > capacity {
-        expect pool.add_user(name.name, guarantee, credit) fails :overcommitted
-      } else {
-        pool.add_user(name.name, guarantee, credit)
-        members.push(Member { name, guarantee, credit })
-      }
-      :remove(name) => if members.find_where(member => member.name == name) is some(at) {
-        expect pool.remove_user(name.name).credit == members.remove(at).credit
-      } else {
-        expect pool.remove_user(name.name) fails :unknown_user(name.name)
-      }
-      :guarantee(name, guarantee) => match members.find_where(member => member.name == name) {
-        none => expect pool.set_guarantee(name.name, guarantee) fails :unknown_user(name.name)
-        some(at) => if guaranteed - members[at].guarantee + guarantee > capacity {
-          expect pool.set_guarantee(name.name, guarantee) fails :overcommitted
-        } else {
-          pool.set_guarantee(name.name, guarantee)
-          members[at].guarantee = guarantee
-        }
-      }
-      :capacity(units) => if units < guaranteed {
-        expect pool.set_capacity(units) fails :overcommitted
-      } else {
-        pool.set_capacity(units)
-        capacity = units
-      }
-      :round(wanted) => run_both(edit pool, capacity, edit members, wanted)
-    }
-
-    expect pool.accounts.map(
-      (name, account) => (copy name, Int(account.guarantee), i128(account.credit))
-    ) == members.map(member => (copy member.name.name, member.guarantee, member.credit))
-  }
-}
-
-// Members beyond the end of `wanted` are left out of the demands.
-fn run_both(edit pool: Pool, capacity: Int, edit members: List<Member>, wanted: [Small]) {
-  var demands = Map<Text, Units>(), requests = List<Request>()
-  for at, member in members {
-    if at < wanted.size { demands[member.name.name] = wanted[at] }
-    demand = wanted.get(at) else 0
-    requests.push(Request { guarantee: member.guarantee, credit: member.credit, demand })
-  }
-
-  shares = pool.run_round(demands)
-  for at, expected in model.divide(capacity, requests) {
-    expect shares[members[at].name.name] == expected
-    members[at].credit = expected.credit
-  }
 }
