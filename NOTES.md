@@ -28,6 +28,8 @@ SPEC.md is a brief, and leaves these to the owner. Each says what the package do
 5. Spare capacity goes first to those with the most credit.
 6. The poorest lenders are rewarded first.
 7. A call that's refused changes nothing.
+8. A round never costs me credit if I keep within my guarantee, and never shrinks our credit as a whole.
+9. I keep my place in the order for as long as I stay in the pool.
 
 ## Other rules
 - Priority is decided unit by unit, so two borrowers take turns once their credit is level.

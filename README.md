@@ -67,13 +67,15 @@ A round's time grows with the number of users, and only with the logarithm of th
 users with amounts in the trillions took about 1.3 s a round. A removal visits every user.
 
 ## What's proved
-For every round that `divide` accepts (rules.stet has the exact wording):
+For every round that `divide` accepts (rules.stet and laws.stet have the exact wording):
 - Everyone gets at least the lesser of their demand and their guarantee, and no more than their
   demand. The allocations add up to no more than the capacity.
 - Capacity is idle only if everyone is either satisfied or out of credit.
 - Each new balance is the old one, plus the allowance and earnings, less one credit for each unit above
   the guarantee. It's never negative. Nobody earns more than they left unused, and lenders together
   earn all that was spent, up to what they left unused.
+- The users' credit as a whole never shrinks, and nor does that of anyone who asks for no more than
+  their guarantee.
 - The richest borrowers are served first, and the poorest lenders are rewarded first.
 - `afresh` meets the guarantees, and splits the rest as equally as the demands allow.
 
@@ -81,7 +83,9 @@ For every round that `divide` accepts (rules.stet has the exact wording):
 which. It never panics or hangs.
 
 For a pool:
-- A round gives each user the share that `divide` does for the stored accounts, and records it.
+- A round gives each user the share that `divide` does for the stored accounts, and records it. The
+  guarantee, the limits, the rule on idle capacity and the new balance are also proved of the share
+  that's found under each user's name.
 - A user's credit always equals their opening credit, plus all allowances and earnings, less all that
   they've spent. The guarantees never exceed the capacity.
 - A call is refused exactly for the reasons above. It then gives the failure for that reason, with

@@ -7,7 +7,7 @@ pub module
 must only panic explicitly
 must terminate
 
-part pool, rules
+part pool, rules, laws
 
 import ./amounts
 import ./water { Vessel, fill }

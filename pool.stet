@@ -167,6 +167,9 @@ pub fn Pool.run_round(edit self, demands: Map<Text, Units>) -> Map<Text, Share> 
     }
   }
 
+  // These go by name and not by position, so they'd fail if a share went to the wrong user.
+  claim if succeeds { keeps_promises(old self, demands, result) }
+
   for name, _ in demands {
     if not @accounts.has(name) { fail :unknown_user(name) }
   }
@@ -222,6 +225,22 @@ pub spec fn is_recorded(share: Share, before: Account, after: Account) -> Bool {
     and after.totals.allowance == before.totals.allowance + share.allowance
     and after.totals.earned == before.totals.earned + share.earned
     and after.totals.spent == before.totals.spent + share.spent
+}
+
+// The brief's promises, as a user would check them by looking up their own name.
+pub spec fn keeps_promises(
+  pool: Pool,
+  demands: Map<Text, Units>,
+  shares: Map<Text, Share>,
+) -> Bool {
+  used = shares.values().sum(share => share.units)
+  used <= pool.capacity and every name, account in pool.accounts {
+    demand = demands.get(name) else 0
+    shares.get(name) is some(share)
+      and min(demand, account.guarantee) <= share.units <= demand
+      and (share.units == demand or used == pool.capacity or share.credit == 0)
+      and share.credit == account.credit + share.allowance + share.earned - share.spent
+  }
 }
 
 pub spec fn leaves_others_alone(before: Pool, after: Pool, name: Str) -> Bool {
