@@ -68,8 +68,10 @@ fn level_reached(vessels: [Vessel], amount: Units) -> Level? {
     high = max(high, vessel.floor + vessel.room)
   }
 
-  // Every vessel is empty at `low` and full at `high`, so the level is between them.
+  // Every vessel is empty at `low`.
   prove volume_of(vessels, low) == 0
+
+  // Every vessel is full at `high`, so the level is between the two.
   prove volume_of(vessels, high) == vessels.sum(vessel => vessel.room)
   if volume(vessels, high) <= amount { return none }
   while high - low > 1 {
