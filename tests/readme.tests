@@ -1,0 +1,47 @@
+// Checks what the README tells callers to do, and to expect.
+
+import fairshares { Credit, Pool, Units }
+
+test "the README's example gives the shares that it prints" {
+  var pool = Pool.new(10)
+  for name in ["ann", "bob", "cat"] { pool.add_user(name, guarantee: 2, credit: 5) }
+  _ = pool.run_round(Map.of_pairs([("ann", 5), ("bob", 5)]))
+
+  shares = pool.run_round(Map.of_pairs([("ann", 5), ("bob", 5), ("cat", 6)]))
+  expect shares.map(
+    (name, share) => "{name} gets {share.units} ({share.afresh} afresh), credit {share.credit}"
+  )
+    == [
+      "ann gets 2 (4 afresh), credit 6",
+      "bob gets 2 (3 afresh), credit 6",
+      "cat gets 6 (3 afresh), credit 7",
+    ]
+}
+
+type Small = Int where 0 <= it <= 12
+
+test "a pool that's rebuilt from guarantees and credit divides as if it had never stopped" (
+  rounds: List<[Small; 4]>,
+) {
+  var pool = Pool.new(11)
+  for guarantee, name in ["d", "a", "c", "b"] { pool.add_user(name, guarantee, 2) }
+
+  for wanted in rounds {
+    var restarted = Pool.new(pool.capacity), demands = Map<Text, Units>()
+    for name, account in pool.accounts {
+      restarted.add_user(name, account.guarantee, account.credit)
+      demands[name] = wanted[demands.size]
+    }
+
+    expect restarted.run_round(demands) == pool.run_round(demands)
+  }
+}
+
+test "Units.of and Credit.of turn away just the numbers that are out of range" {
+  expect Units.of(-1) is none and Units.of(0) == 0
+  expect Units.of(Int.max_value()) == Int.max_value()
+
+  limit: i128 = 10_000_000_000_000_000_000_000_000_000
+  expect Credit.of(-1) is none and Credit.of(0) == 0
+  expect Credit.of(limit) == limit and Credit.of(limit + 1) is none
+}
