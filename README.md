@@ -78,6 +78,7 @@ For every round that `divide` accepts (rules.stet and laws.stet have the exact w
   their guarantee.
 - The richest borrowers are served first, and the poorest lenders are rewarded first.
 - `afresh` meets the guarantees, and splits the rest as equally as the demands allow.
+- Each of those ties goes to the earlier request.
 
 `divide` refuses a round exactly when it's overcommitted or has too much credit, and its failure says
 which. It never panics or hangs.
@@ -94,6 +95,18 @@ For a pool:
 - No call changes the order of the users who stay, and a newcomer goes last.
 - No call hangs, and none panics unless one of a user's `totals` overflows its i128. That's checked at
   run time, and would take more than 2^64 rounds.
+- `average_credit` is the mean of the balances, rounded down.
 
-The wording of a failure's message is only tested. The tests also compare `divide` and pools with a model that lends one
-unit at a time.
+Where the proofs stop:
+- They assume that memory doesn't run out, and say that a call ends but not how soon.
+- They take arguments to be in range. A negative amount, or a credit over `max_credit`, is checked at
+  run time, and panics in the caller.
+- They hold for whatever `max_credit` is. That it's 10^28 is only tested.
+- If you call `divide` yourself, storing the credits and keeping the order are up to you.
+
+These are only tested: the wording of each failure's message, the example above, carrying on after a
+restart, and that a round of a million users with huge amounts finishes.
+
+The tests also compare `divide` and pools with a model that lends one unit at a time. Their drawn
+pools have up to eight users, reach the limit on credit, and go on after refused calls. That model
+can't lend a huge capacity, so there a pool is compared with `divide`.
