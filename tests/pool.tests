@@ -88,6 +88,21 @@ test "a pool whose credit has grown to the limit goes on once the cause is dealt
   expect pool.accounts["a"].totals.units == 4 and pool.accounts["a"].totals.spent == 2
 }
 
+test "a user with the most credit there can be doesn't cost another their guarantee" {
+  var pool = pool_of(10, ["ann"], 4, 5)
+  pool.add_user("admin", 0, max_credit)
+  wanted = each(0, 6)
+  shares = pool.run_round(Map.of_pairs([("ann", 4), ("admin", wanted)]))
+  expect shares["ann"].units == 4 and shares["admin"].units == wanted
+}
+
+test "raising the capacity doesn't cost anyone their guarantee" {
+  var pool = pool_of(10, ["ann"], 4, 5)
+  pool.add_user("admin", 0, max_credit - 100)
+  pool.set_capacity(1000)
+  expect pool.run_round(Map.of_pairs([("ann", 4)]))["ann"].units == 4
+}
+
 test "a call with two things wrong is refused for the name" {
   var pool = pool_of(10, ["a"], 4, 9)
   pool.add_user("rich", 0, max_credit)
