@@ -3,6 +3,13 @@
 
 part of fairshares
 
+// If the guarantees fit, then nobody's credit or demand can cost me mine.
+pub proof fn guarantees_are_always_met(capacity: Units, requests: [Request]) {
+  claim if unguaranteed(capacity, requests) >= 0 {
+    divide(capacity, requests) returns shares and meets_guarantees(requests, shares)
+  }
+}
+
 // If the users' credit could shrink as a whole, it would run out, and leave capacity idle for good.
 pub proof fn credit_never_drains(capacity: Units, requests: [Request]) {
   claim if divide(capacity, requests) returns shares {

@@ -167,8 +167,11 @@ pub fn Pool.run_round(edit self, demands: Map<Text, Units>) -> Map<Text, Share> 
     }
   }
 
-  // These go by name and not by position, so they'd fail if a share went to the wrong user.
-  claim if succeeds { keeps_promises(old self, demands, result) }
+  // No state that a pool can get into excuses it from its promises. They go by name and not by
+  // position, so they'd also fail if a share went to the wrong user.
+  claim if demands.keys().all(name => before.has(name)) {
+    succeeds and keeps_promises(old self, demands, result)
+  }
 
   for name, _ in demands {
     if not @accounts.has(name) { fail :unknown_user(name) }
