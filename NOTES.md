@@ -14,21 +14,21 @@ SPEC.md is a brief, and leaves these to the owner. Each says what the package do
   guarantees are lent before unguaranteed capacity, so lenders earn as much as they can.
 - **What is "dividing each round afresh"?** Guarantees are met, and the rest is split equally among
   those who want more, up to their demands, with no regard to credit.
-- **What happens when credit reaches its limit?** If any one balance plus the capacity is over
-  `max_credit`, the whole round is refused, so nobody gets even their guarantee. Cutting that balance
-  would lose credit. Rounds go on once the caller removes that user, adds them again with less, or
-  lowers the capacity. From small balances that takes about a billion rounds at the largest capacity,
-  but `add_user` accepts an opening credit that causes it at once.
+- **What happens when credit reaches its limit?** The round goes on, and whatever would take a balance
+  over `max_credit` is forfeited, and recorded in that user's share and totals. The alternative is to
+  refuse the round, which would cost everyone their guarantee. From small balances, reaching the limit
+  takes about a billion rounds at the largest capacity.
 
 ## Rules that must always hold
-1. I always get the lesser of my demand and my guarantee.
+1. I always get the lesser of my demand and my guarantee, whatever anyone's credit is.
 2. I never get more than I asked for, and together we never get more than the capacity.
 3. Capacity sits idle only when nobody who wants more can pay for it.
 4. Every credit that I gain or spend is accounted for exactly, and I never spend what I don't have.
 5. Spare capacity goes first to those with the most credit.
 6. The poorest lenders are rewarded first.
 7. A call that's refused changes nothing.
-8. A round never costs me credit if I keep within my guarantee, and never shrinks our credit as a whole.
+8. A round never costs me credit if I keep within my guarantee, and never shrinks our credit as a whole
+   unless someone is at the limit.
 9. I keep my place in the order for as long as I stay in the pool.
 
 ## Other rules
@@ -37,7 +37,6 @@ SPEC.md is a brief, and leaves these to the owner. Each says what the package do
   units of a fresh division.
 - A user's credit leaves with them. Adding the same name again opens a new account, last in order.
 - Changing a guarantee or the capacity leaves all credit as it was.
-- If a call has two things wrong with it, a taken or unknown name is reported before `:overcommitted`,
-  and either before `:too_much_credit`. A round reports the first unknown name in its demands, even if
-  that name wants nothing.
+- If a call has two things wrong with it, a taken or unknown name is reported before `:overcommitted`.
+  A round reports the first unknown name in its demands, even if that name wants nothing.
 - Names are compared exactly, so case and spaces matter.

@@ -35,10 +35,12 @@ demo/main.stet is a longer example, which `stet run demo/main.stet` builds and r
    credit. Nobody goes into debt.
 4. That credit goes to the poorest user who still has unused guarantee to lend. Once all of that has
    been lent, units come from the unguaranteed capacity, and the credit goes to nobody.
+5. Any credit above `max_credit` (10^28) is *forfeited*.
 
 Ties go to the user who was added first. A user's `Share` has their allocation (`units`), their new
-balance (`credit`) and what changed it (`allowance`, `earned` and `spent`). For comparison, `afresh`
-is what they'd get with no memory: step 2, and then an equal split among those who want more.
+balance (`credit`) and what changed it (`allowance`, `earned`, `spent` and `forfeited`). For
+comparison, `afresh` is what they'd get with no memory: step 2, and then an equal split among those
+who want more.
 
 **Give users some opening credit.** It's how much they can borrow before they've earned any. If all
 the capacity is guaranteed and nobody has credit, nobody can ever borrow.
@@ -58,39 +60,38 @@ the capacity is guaranteed and nobody has credit, nobody can ever borrow.
 A pool lives in memory. To carry on after a restart, save each user's guarantee and credit, and add
 them again in the same order. Their totals then start from zero.
 
-A call fails with `:overcommitted` if the guarantees would exceed the capacity, with `:name_taken` or
-`:unknown_user`, or with `:too_much_credit` if a balance plus the capacity is over `max_credit`
-(10^28). `Units` is an Int and `Credit` an i128, and passing a negative one panics, so check numbers
-from outside with `Units.of(n)` and `Credit.of(n)`.
+A call fails with `:overcommitted` if the guarantees would exceed the capacity, or with `:name_taken`
+or `:unknown_user`. `Units` is an Int and `Credit` an i128, and passing a negative one panics, so
+check numbers from outside with `Units.of(n)` and `Credit.of(n)`.
 
 A round's time grows with the number of users, and only with the logarithm of the amounts. A million
 users with amounts in the trillions took about 1.3 s a round. A removal visits every user.
 
 ## What's proved
-For every round that `divide` accepts (rules.stet and laws.stet have the exact wording):
+For every round whose guarantees fit the capacity (rules.stet and laws.stet have the exact wording):
 - Everyone gets at least the lesser of their demand and their guarantee, and no more than their
   demand. The allocations add up to no more than the capacity.
 - Capacity is idle only if everyone is either satisfied or out of credit.
 - Each new balance is the old one, plus the allowance and earnings, less one credit for each unit above
-  the guarantee. It's never negative. Nobody earns more than they left unused, and lenders together
-  earn all that was spent, up to what they left unused.
-- The users' credit as a whole never shrinks, and nor does that of anyone who asks for no more than
-  their guarantee.
+  the guarantee. It's never negative, and only what would take it over `max_credit` is forfeited.
+- Nobody earns more than they left unused, and lenders together earn all that was spent, up to what
+  they left unused.
+- The users' credit as a whole shrinks by no more than what's forfeited. The credit of anyone who asks
+  for no more than their guarantee never shrinks.
 - The richest borrowers are served first, and the poorest lenders are rewarded first.
 - `afresh` meets the guarantees, and splits the rest as equally as the demands allow.
 - Each of those ties goes to the earlier request.
 
-`divide` refuses a round exactly when it's overcommitted or has too much credit, and its failure says
-which. It never panics or hangs.
+`divide` refuses every other round as `:overcommitted`. It never panics or hangs.
 
 For a pool:
 - A round gives each user the share that `divide` does for the stored accounts, and records it. The
   guarantee, the limits, the rule on idle capacity and the new balance are also proved of the share
   that's found under each user's name.
 - A user's credit always equals their opening credit, plus all allowances and earnings, less all that
-  they've spent. The guarantees never exceed the capacity.
+  they've spent or forfeited. The guarantees never exceed the capacity.
 - A call is refused exactly for the reasons above. It then gives the failure for that reason, with
-  the name that was at fault, and changes nothing.
+  the name that was at fault, and changes nothing. So only an unknown name can stop a round.
 - Adding, removing or changing one user leaves the others' accounts alone.
 - No call changes the order of the users who stay, and a newcomer goes last.
 - No call hangs, and none panics unless one of a user's `totals` overflows its i128. That's checked at

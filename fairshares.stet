@@ -22,21 +22,21 @@ pub data Request { guarantee: Units, credit: Credit, demand: Units }
 
 // What one user gets from a round.
 pub data Share {
-  units: Units,      // The allocation.
-  afresh: Units,     // For comparison, the allocation if the round were divided with no memory.
-  allowance: Units,  // Credit that every user was given before the round.
-  earned: Units,     // Credit for the units of this user's guarantee that others borrowed.
-  spent: Units,      // Credit paid for the units above this user's guarantee.
-  credit: Credit,    // The balance to bring to the next round.
+  units: Units,          // The allocation.
+  afresh: Units,         // For comparison, the allocation if the round were divided with no memory.
+  allowance: Units,      // Credit that every user was given before the round.
+  earned: Units,         // Credit for the units of this user's guarantee that others borrowed.
+  spent: Units,          // Credit paid for the units above this user's guarantee.
+  forfeited: Units = 0,  // Credit that would have taken the balance over max_credit.
+  credit: Credit,        // The balance to bring to the next round.
 }
 
-pub type Problem = overcommitted | too_much_credit | name_taken(Text) | unknown_user(Text)
+pub type Problem = overcommitted | name_taken(Text) | unknown_user(Text)
 
 Problem is Shown {
   fn text(self) -> Text {
     match self {
       :overcommitted => "the guarantees add up to more than the capacity"
-      :too_much_credit => "a user's credit is too close to max_credit for another round"
       :name_taken(name) => "the pool already has a user named {name}"
       :unknown_user(name) => "the pool has no user named {name}"
     }
@@ -48,10 +48,7 @@ Problem is Shown {
 pub fn divide(capacity: Units, requests: [Request]) -> List<Share> fails Problem {
   claim never panics
   claim terminates
-  claim fails == (unguaranteed(capacity, requests) < 0 or is_near_max_credit(capacity, requests))
-  claim if fails {
-    if unguaranteed(capacity, requests) < 0 { fails :overcommitted } else { fails :too_much_credit }
-  }
+  claim if unguaranteed(capacity, requests) < 0 { fails :overcommitted } else { succeeds }
 
   claim if succeeds { result.size == requests.size }
   claim if succeeds { meets_guarantees(requests, result) }
@@ -64,9 +61,6 @@ pub fn divide(capacity: Units, requests: [Request]) -> List<Share> fails Problem
 
   guaranteed = requests.sum(request => i128(request.guarantee))
   if guaranteed > capacity { fail :overcommitted }
-
-  // No user can gain more than the capacity in a round.
-  if requests.any(request => request.credit > max_credit - capacity) { fail :too_much_credit }
   if requests.is_empty() { return [] }
 
   // Rounding up treats everyone alike, and gives out enough to pay for every unit.
@@ -77,13 +71,19 @@ pub fn divide(capacity: Units, requests: [Request]) -> List<Share> fails Problem
   earned = fill(lenders, spent.sum())
   equal_parts = fill(requests.map(request => Vessel { floor: 0, room: request.excess() }), spare)
 
-  shares = List.filled_by(requests.size, i => Share {
-    units: requests[i].assured() + spent[i],
-    afresh: requests[i].assured() + equal_parts[i],
-    allowance,
-    earned: earned[i],
-    spent: spent[i],
-    credit: requests[i].credit + allowance + earned[i] - spent[i],
+  shares = List.filled_by(requests.size, i => {
+    // Refusing a balance that's too large would cost everyone else their guarantee.
+    balance = requests[i].credit + allowance + earned[i] - spent[i]
+    credit = min(balance, max_credit)
+    Share {
+      units: requests[i].assured() + spent[i],
+      afresh: requests[i].assured() + equal_parts[i],
+      allowance,
+      earned: earned[i],
+      spent: spent[i],
+      forfeited: Int(balance - credit),
+      credit,
+    }
   })
 
   // Naming these totals keeps the proof quick.

@@ -57,12 +57,24 @@ test "guarantees above the capacity are refused, even if nobody uses them" {
   expect divide(most, [request(most, 0, 0), request(most, 0, 0)]) fails :overcommitted
 }
 
-test "credit can reach its limit, but a round that could pass it is refused" {
-  expect credits(divide(5, [request(0, max_credit - 5, 0)])) == [max_credit]
-  expect divide(5, [request(0, max_credit - 4, 0)]) fails :too_much_credit
+test "credit can reach its limit, and only what would pass it is forfeited" {
+  full = Share { units: 0, afresh: 0, allowance: 5, earned: 0, spent: 0, credit: max_credit }
+  expect divide(5, [request(0, max_credit - 5, 0)]) == [full]
+  expect divide(5, [request(0, max_credit - 4, 0)]) == [Share { ..full, forfeited: 1 }]
 }
 
-test "a round that's overcommitted and has too much credit is refused as overcommitted" {
+test "a user at the limit spends their allowance before any of it is forfeited" {
+  shares = divide(5, [request(0, max_credit, 3)])
+  expect units(shares) == [3] and credits(shares) == [max_credit] and shares[0].forfeited == 2
+}
+
+test "a lender at the limit still lends, and is paid last" {
+  shares = divide(6, [request(3, max_credit, 0), request(3, 0, 0), request(0, 9, 4)])
+  expect units(shares) == [0, 0, 4] and credits(shares) == [max_credit, 3, 5]
+  expect shares[0].earned == 1 and shares[0].forfeited == 1
+}
+
+test "a round that's overcommitted is refused, whatever the credit" {
   expect divide(5, [request(6, max_credit, 0)]) fails :overcommitted
 }
 
@@ -70,6 +82,7 @@ test "the largest capacity and demands don't overflow" {
   most = Int.max_value()
   rich = request(0, max_credit - most, most)
   expect units(divide(most, [rich, rich, request(most, 0, 1)])) == [most / 2, most / 2, 1]
+  expect divide(most, [request(0, max_credit, 0)])[0].forfeited == most
 }
 
 test "every small round of three users matches the model" {
@@ -93,6 +106,15 @@ test "every small round of three users matches the model" {
 
 test "generated rounds match the model" (users: List<(u8, u8, u8)>, unguaranteed_units: u8) {
   requests = users.map(((guarantee, credit, demand)) => request(guarantee, credit, demand))
+  capacity = requests.sum(user => Int(user.guarantee)) + unguaranteed_units
+  expect divide(capacity, requests) == model.divide(capacity, requests)
+}
+
+test "generated rounds near the limit on credit match the model" (
+  users: List<(u8, u8, u8)>,
+  unguaranteed_units: u8,
+) {
+  requests = users.map(((guarantee, gap, demand)) => request(guarantee, max_credit - gap, demand))
   capacity = requests.sum(user => Int(user.guarantee)) + unguaranteed_units
   expect divide(capacity, requests) == model.divide(capacity, requests)
 }

@@ -11,9 +11,16 @@ pub proof fn guarantees_are_always_met(capacity: Units, requests: [Request]) {
 }
 
 // If the users' credit could shrink as a whole, it would run out, and leave capacity idle for good.
+// So it only shrinks by what's forfeited, which takes a balance of max_credit.
 pub proof fn credit_never_drains(capacity: Units, requests: [Request]) {
   claim if divide(capacity, requests) returns shares {
-    shares.sum(share => share.credit) >= requests.sum(request => request.credit)
+    shares.sum(share => share.credit) + shares.sum(share => share.forfeited)
+      >= requests.sum(request => request.credit)
+  }
+
+  claim if divide(capacity, requests) returns shares {
+    shares.any(share => share.credit == max_credit)
+      or shares.sum(share => share.credit) >= requests.sum(request => request.credit)
   }
 
   if requests.size > 0 and divide(capacity, requests) returns shares {
@@ -35,6 +42,7 @@ pub proof fn credit_never_drains(capacity: Units, requests: [Request]) {
         + shares.sum(share => share.allowance)
         + earned
         - spent
+        - shares.sum(share => share.forfeited)
   }
 }
 

@@ -2,33 +2,46 @@
 
 import ./fairshares { Request, Share }
 
+// This is the 10^28 that the README gives, written out so that a change to max_credit would show.
+pub const credit_limit: i128 = 10_000_000_000_000_000_000_000_000_000
+
 pub fn divide(capacity: Int, requests: [Request]) -> List<Share> {
   users = List.filled_by(requests.size, i => i)
   unguaranteed = capacity - requests.sum(request => Int(request.guarantee))
   var allowance = 0
   while not users.is_empty() and allowance * users.size < unguaranteed { allowance += 1 }
 
+  var balances = requests.map(request => request.credit + allowance)
   var shares = requests.map(request => Share {
     units: min(request.demand, request.guarantee),
     afresh: min(request.demand, request.guarantee),
     allowance,
     earned: 0,
     spent: 0,
-    credit: request.credit + allowance,
+    credit: 0,
   })
 
   for _ in shares.sum(share => Int(share.units))..capacity {
-    borrowers = users.filter(i => shares[i].units < requests[i].demand and shares[i].credit > 0)
-    borrower = borrowers.min_by(i => (-shares[i].credit, i)) else break
+    borrowers = users.filter(i => shares[i].units < requests[i].demand and balances[i] > 0)
+    borrower = borrowers.min_by(i => (-balances[i], i)) else break
     shares[borrower].units += 1
     shares[borrower].spent += 1
-    shares[borrower].credit -= 1
+    balances[borrower] -= 1
 
     lenders = users.filter(i => shares[i].units + shares[i].earned < requests[i].guarantee)
-    if lenders.min_by(i => (shares[i].credit, i)) is some(lender) {
+    if lenders.min_by(i => (balances[i], i)) is some(lender) {
       shares[lender].earned += 1
-      shares[lender].credit += 1
+      balances[lender] += 1
     }
+  }
+
+  for i in users {
+    while balances[i] > credit_limit {
+      balances[i] -= 1
+      shares[i].forfeited += 1
+    }
+
+    shares[i].credit = balances[i]
   }
 
   for _ in shares.sum(share => Int(share.afresh))..capacity {

@@ -11,6 +11,7 @@ pub data Totals {
   allowance: i128 = 0,
   earned: i128 = 0,
   spent: i128 = 0,
+  forfeited: i128 = 0,
 }
 
 pub type Pool {
@@ -145,14 +146,10 @@ pub fn Pool.run_round(edit self, demands: Map<Text, Units>) -> Map<Text, Share> 
 
   claim never panics except [add_to_total]
   claim terminates
-  claim fails
-    == ((any name, _ in demands { not before.has(name) }) or is_near_max_credit(@capacity, asked))
-  claim if fails {
-    if demands.keys().first_where(name => not before.has(name)) is some(stranger) {
-      fails :unknown_user(stranger)
-    } else {
-      fails :too_much_credit
-    }
+  claim if demands.keys().first_where(name => not before.has(name)) is some(stranger) {
+    fails :unknown_user(stranger)
+  } else {
+    succeeds
   }
 
   claim if fails { identical(self, old self) }
@@ -209,6 +206,7 @@ fn Account.record(edit self, share: Share) {
   add_to_total(edit @totals.allowance, share.allowance)
   add_to_total(edit @totals.earned, share.earned)
   add_to_total(edit @totals.spent, share.spent)
+  add_to_total(edit @totals.forfeited, share.forfeited)
 }
 
 // This sum is the one place where a pool may panic, so put nothing else here. A total starts at
@@ -216,7 +214,8 @@ fn Account.record(edit self, share: Share) {
 fn add_to_total(edit total: i128, amount: Units) { total += amount }
 
 pub spec fn Account.is_balanced(self) -> Bool {
-  @credit == @opening_credit + @totals.allowance + @totals.earned - @totals.spent
+  @credit
+    == @opening_credit + @totals.allowance + @totals.earned - @totals.spent - @totals.forfeited
 }
 
 pub spec fn is_recorded(share: Share, before: Account, after: Account) -> Bool {
@@ -228,6 +227,7 @@ pub spec fn is_recorded(share: Share, before: Account, after: Account) -> Bool {
     and after.totals.allowance == before.totals.allowance + share.allowance
     and after.totals.earned == before.totals.earned + share.earned
     and after.totals.spent == before.totals.spent + share.spent
+    and after.totals.forfeited == before.totals.forfeited + share.forfeited
 }
 
 // The brief's promises, as a user would check them by looking up their own name.
@@ -242,7 +242,8 @@ pub spec fn keeps_promises(
     shares.get(name) is some(share)
       and min(demand, account.guarantee) <= share.units <= demand
       and (share.units == demand or used == pool.capacity or share.credit == 0)
-      and share.credit == account.credit + share.allowance + share.earned - share.spent
+      and before_limit(share) == account.credit + share.allowance + share.earned - share.spent
+      and (share.forfeited == 0 or share.credit == max_credit)
   }
 }
 

@@ -28,7 +28,8 @@ pub spec fn accounts_for_credit(capacity: Int, requests: [Request], shares: [Sha
   shares.size == requests.size
     and (every i, request in requests {
       share = shares[i]
-      share.credit == request.credit + share.allowance + share.earned - share.spent
+      before_limit(share) == request.credit + share.allowance + share.earned - share.spent
+        and (share.forfeited == 0 or share.credit == max_credit)
         and share.allowance == unguaranteed(capacity, requests).ceil_div(requests.size)
         and share.spent == max(share.units - request.guarantee, 0)
         and share.earned <= unused(request)
@@ -42,7 +43,8 @@ pub spec fn serves_richest_first(requests: [Request], shares: [Share]) -> Bool {
   shares.size == requests.size and every i, served in shares {
     every j, waiting in shares {
       if served.spent > 0 and waiting.units < requests[j].demand {
-        served.credit + 1 > waiting.credit or (served.credit + 1 == waiting.credit and i < j)
+        had = before_limit(served) + 1
+        had > before_limit(waiting) or (had == before_limit(waiting) and i < j)
       }
     }
   }
@@ -53,7 +55,8 @@ pub spec fn rewards_poorest_first(requests: [Request], shares: [Share]) -> Bool 
   shares.size == requests.size and every i, paid in shares {
     every j, waiting in shares {
       if paid.earned > 0 and waiting.earned < unused(requests[j]) {
-        paid.credit - 1 < waiting.credit or (paid.credit - 1 == waiting.credit and i < j)
+        had = before_limit(paid) - 1
+        had < before_limit(waiting) or (had == before_limit(waiting) and i < j)
       }
     }
   }
@@ -77,9 +80,8 @@ pub spec fn compares_with_equal_split(capacity: Int, requests: [Request], shares
     }
 }
 
-pub spec fn is_near_max_credit(capacity: Int, requests: [Request]) -> Bool {
-  any request in requests { request.credit + capacity > max_credit }
-}
+// A balance once the lending is over. Only then is anything above max_credit forfeited.
+pub spec fn before_limit(share: Share) -> Int { share.credit + share.forfeited }
 
 pub spec fn unguaranteed(capacity: Int, requests: [Request]) -> Int {
   capacity - requests.sum(request => request.guarantee)

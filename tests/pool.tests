@@ -66,26 +66,24 @@ test "a call that's refused changes nothing" {
   expect pool.add_user("a", 0, 0) fails :name_taken("a")
   expect pool.add_user("b", 7, 0) fails :overcommitted
   expect pool.run_round(Map.of_pairs([("a", 1), ("b", 1)])) fails :unknown_user("b")
-  expect pool.run_round(Map.of_pairs([("a", 1)])) fails :too_much_credit
   expect pool.accounts == before and pool.guaranteed == 4
 }
 
-test "a pool whose credit has grown to the limit goes on once the cause is dealt with" {
+test "a pool goes on when a balance grows to the limit, and records what's forfeited" {
   var pool = pool_of(4, ["a"], 1, 0)
   pool.add_user("rich", 1, max_credit - 5)
-  demands: Map<Text, Units> = Map.of_pairs([("a", 2)])
-  expect pool.run_round(demands)["rich"].credit == max_credit - 3
-  expect pool.run_round(demands) fails :too_much_credit
-
-  match each("shrink", "remove", "reopen") {
-    "shrink" => pool.set_capacity(3)
-    "remove" => _ = pool.remove_user("rich")
-    else => pool.add_user("rich", pool.remove_user("rich").guarantee, 0)
+  for _ in 0..4 {
+    expect pool.run_round(Map.of_pairs([("a", 2)]))["a"].units == 2
   }
 
-  // The refused round left no trace in the totals.
-  expect pool.run_round(demands)["a"].units == 2
-  expect pool.accounts["a"].totals.units == 4 and pool.accounts["a"].totals.spent == 2
+  expect pool.accounts["rich"] == Account {
+    guarantee: 1,
+    credit: max_credit,
+    opening_credit: max_credit - 5,
+    totals: Totals { allowance: 4, earned: 4, forfeited: 3 },
+  }
+
+  expect pool.run_round(Map.of_pairs([("rich", 4)]))["rich"].credit == max_credit - 2
 }
 
 test "a user with the most credit there can be doesn't cost another their guarantee" {
@@ -105,7 +103,6 @@ test "raising the capacity doesn't cost anyone their guarantee" {
 
 test "a call with two things wrong is refused for the name" {
   var pool = pool_of(10, ["a"], 4, 9)
-  pool.add_user("rich", 0, max_credit)
   expect pool.add_user("a", 11, 0) fails :name_taken("a")
   expect pool.set_guarantee("b", 11) fails :unknown_user("b")
   expect pool.run_round(Map.of_pairs([("a", 1), ("z", 0), ("b", 1)])) fails :unknown_user("z")
@@ -113,19 +110,18 @@ test "a call with two things wrong is refused for the name" {
 
 test "each refusal's message says what was wrong, and names the user" {
   var pool = pool_of(10, ["ann"], 4, 9)
-  pool.add_user("rich", 0, max_credit)
   var messages = List<Text>()
   pool.add_user("ann", 0, 0) catch problem { messages.push("{problem}") }
   pool.set_guarantee("bob", 0) catch problem { messages.push("{problem}") }
   _ = pool.remove_user("Ann ") catch problem { messages.push("{problem}") }
   pool.set_guarantee("ann", 11) catch problem { messages.push("{problem}") }
-  _ = pool.run_round(Map()) catch problem { messages.push("{problem}") }
+  _ = pool.run_round(Map.of_pairs([("cat", 1)])) catch problem { messages.push("{problem}") }
   expect messages == [
     "the pool already has a user named ann",
     "the pool has no user named bob",
     "the pool has no user named Ann ",
     "the guarantees add up to more than the capacity",
-    "a user's credit is too close to max_credit for another round",
+    "the pool has no user named cat",
   ]
 }
 

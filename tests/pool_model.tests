@@ -1,7 +1,7 @@
 // Takes a pool and a plain list of users through the same drawn steps, and compares the two.
 
 import fairshares { Account, Credit, Pool, Problem, Request, Share, Totals, Units }
-import ../model
+import ../model { credit_limit }
 
 // These aren't in alphabetical order, so that sorting the users would show.
 type Name = hal | cat | fay | ann | gus | dee | bob | eve
@@ -11,9 +11,6 @@ type Small = Int where 0 <= it <= 12
 // The scale says which of the amounts that are drawn as extreme really are.
 type Scale = all_small | extreme_credit | extreme_credit_and_units
 data Amount { number: Small, is_extreme: Bool }
-
-// This is the 10^28 that the README gives, written out so that a change to max_credit would show.
-const credit_limit: i128 = 10_000_000_000_000_000_000_000_000_000
 
 fn Amount.units(self, scale: Scale) -> Units {
   if @is_extreme and scale is :extreme_credit_and_units {
@@ -106,11 +103,6 @@ fn run_round(edit pool: Pool, edit plain: Plain, demands: Map<Text, Units>) {
     return
   }
 
-  if plain.members.any(member => member.account.credit + plain.capacity > credit_limit) {
-    expect pool.run_round(demands) fails :too_much_credit
-    return
-  }
-
   requests = plain.members.map(member => Request {
     guarantee: member.account.guarantee,
     credit: member.account.credit,
@@ -135,6 +127,7 @@ fn run_round(edit pool: Pool, edit plain: Plain, demands: Map<Text, Units>) {
     account.totals.allowance += share.allowance
     account.totals.earned += share.earned
     account.totals.spent += share.spent
+    account.totals.forfeited += share.forfeited
   }
 }
 
