@@ -6,7 +6,16 @@ SPEC.md is a brief, and leaves these to the owner. Each says what the package do
 - **How is capacity that's guaranteed to nobody paid for?** Every borrowed unit costs one credit.
   Before each round, every user gets the same allowance of credit: the unguaranteed capacity divided
   by the number of users, rounded up. Without it, credit would drain away, and that capacity would
-  end up idle for good. A larger guarantee doesn't bring a larger allowance.
+  end up idle for good. A larger guarantee doesn't bring a larger allowance. Rounding up makes credit
+  grow even if all the capacity is used: with 100 users and 10 units, each gains 0.9 a round.
+- **What credit should a latecomer get?** The caller chooses, and neither obvious choice is always
+  fair. With the founders' opening credit, a latecomer to an old pool can wait thousands of rounds to
+  borrow. With `average_credit`, one idle user's savings can put them ahead of every busy user for
+  hundreds. The alternatives are to offer a median, or to let old credit expire.
+- **Should a leaver's credit be shared among those who stay?** Today it leaves with them. If all the
+  capacity is guaranteed, that can leave nobody able to borrow, until the caller steps in.
+- **Do large pools need to remove many users at once?** Each removal visits every user. A call that
+  took a list of names could do them all in one pass.
 - **May a user go into debt?** No, since the brief speaks of users who can't pay. So if all capacity
   is guaranteed and nobody has credit, nobody can ever borrow. The caller chooses each user's
   opening credit, and there's no default.
@@ -35,7 +44,7 @@ SPEC.md is a brief, and leaves these to the owner. Each says what the package do
 - Priority is decided unit by unit, so two borrowers take turns once their credit is level.
 - A tie goes to the user who was added first. That holds for borrowers, for lenders, and for the odd
   units of a fresh division.
-- A user's credit leaves with them. Adding the same name again opens a new account, last in order.
+- Adding a user again after removing them opens a new account, last in order.
 - Changing a guarantee or the capacity leaves all credit as it was.
 - If a call has two things wrong with it, a taken or unknown name is reported before `:overcommitted`.
   A round reports the first unknown name in its demands, even if that name wants nothing.

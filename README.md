@@ -43,7 +43,9 @@ comparison, `afresh` is what they'd get with no memory: step 2, and then an equa
 who want more.
 
 **Give users some opening credit.** It's how much they can borrow before they've earned any. If all
-the capacity is guaranteed and nobody has credit, nobody can ever borrow.
+the capacity is guaranteed and nobody has credit, nobody can ever borrow. The busy users can also run
+out for good, if the lenders never spend their credit or leave with it. To prevent that, leave some
+capacity unguaranteed, so that there's an allowance.
 
 ## Calls
 | Call | What it does |
@@ -52,7 +54,7 @@ the capacity is guaranteed and nobody has credit, nobody can ever borrow.
 | `pool.add_user(name, guarantee, credit)` | Adds a user, with that opening credit. |
 | `pool.run_round(demands)` | Returns a `Share` for each user. Anyone who's left out of `demands` wants nothing. |
 | `pool.accounts` | Has each user's guarantee and credit, and the `totals` of their shares so far. Compare `totals.units` with `totals.afresh` to see what memory has changed. |
-| `pool.average_credit()` | Gives a fair opening credit for a latecomer, since balances tend to grow. |
+| `pool.average_credit()` | Gives the mean balance, as a guide to a latecomer's opening credit, since balances tend to grow. A long-idle user raises it, so it can put the latecomer far ahead of the busy users. |
 | `pool.remove_user(name)` | Removes a user, and returns their account. |
 | `pool.set_guarantee(name, units)`, `pool.set_capacity(units)` | Changes one for later rounds. |
 | `divide(capacity, requests)` | Runs a round with no pool, on a list of `Request { guarantee, credit, demand }`, if you'd rather store the credits yourself. |
@@ -65,7 +67,8 @@ or `:unknown_user`. `Units` is an Int and `Credit` an i128, and passing a negati
 check numbers from outside with `Units.of(n)` and `Credit.of(n)`.
 
 A round's time grows with the number of users, and only with the logarithm of the amounts. A million
-users with amounts in the trillions took about 1.3 s a round. A removal visits every user.
+users with amounts in the trillions took about 1.3 s a round. Each removal visits every user, which
+took about 25 ms in a pool of a million, so removing thousands of them takes minutes.
 
 ## What's proved
 For every round whose guarantees fit the capacity (rules.stet and laws.stet have the exact wording):
@@ -106,7 +109,8 @@ Where the proofs stop:
 - If you call `divide` yourself, storing the credits and keeping the order are up to you.
 
 These are only tested: the wording of each failure's message, the example above, carrying on after a
-restart, and that a round of a million users with huge amounts finishes.
+restart, the warnings about opening credit, and that a round of a million users with huge amounts
+finishes.
 
 The tests also compare `divide` and pools with a model that lends one unit at a time. Their drawn
 pools have up to eight users, reach the limit on credit, and go on after refused calls. That model

@@ -114,7 +114,7 @@ pub fn Pool.set_capacity(edit self, capacity: Units) fails Problem {
 }
 
 // Rounds down, and returns none if there are no users. Balances tend to grow over time, so this is
-// the opening credit that puts a latecomer neither ahead of the others nor behind them.
+// a guide to a latecomer's opening credit. It counts idle users, who may hold most of the credit.
 pub fn Pool.average_credit(self) -> Credit? {
   claim never panics
   claim terminates

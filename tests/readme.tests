@@ -45,3 +45,32 @@ test "Units.of and Credit.of turn away just the numbers that are out of range" {
   expect Credit.of(-1) is none and Credit.of(0) == 0
   expect Credit.of(limit) == limit and Credit.of(limit + 1) is none
 }
+
+test "if the lender keeps all the credit or leaves with it, it takes an allowance to borrow" {
+  var pool = Pool.new(9)
+  for name in ["ann", "bob", "cat"] { pool.add_user(name, guarantee: 3, credit: 5) }
+  for _ in 0..10 { _ = pool.run_round(Map.of_pairs([("ann", 9), ("bob", 9)])) }
+  expect pool.run_round(Map.of_pairs([("ann", 9)]))["ann"].units == 3
+  expect pool.remove_user("cat").credit == 15
+
+  pool.set_capacity(6)
+  for _ in 0..10 {
+    expect pool.run_round(Map.of_pairs([("ann", 9)]))["ann"].units == 3
+  }
+
+  pool.set_capacity(7)
+  expect pool.run_round(Map.of_pairs([("ann", 9)]))["ann"].units == 4
+}
+
+test "an idle user raises the average credit, which puts a latecomer ahead of the busy users" {
+  var pool = Pool.new(12)
+  for name in ["ann", "bob", "idle"] { pool.add_user(name, guarantee: 2, credit: 10) }
+  for _ in 0..1000 { _ = pool.run_round(Map.of_pairs([("ann", 12), ("bob", 12)])) }
+  expect pool.accounts["ann"].credit == 0 and pool.average_credit() == 1336
+
+  pool.add_user("late", guarantee: 2, credit: 1336)
+  for _ in 0..200 {
+    shares = pool.run_round(Map.of_pairs([("ann", 12), ("bob", 12), ("late", 12)]))
+    expect shares.map((_, share) => Int(share.units)) == [2, 2, 0, 8]
+  }
+}
