@@ -17,16 +17,22 @@ pub type Credit = amounts.Credit
 
 pub const max_credit: i128 = amounts.max_credit
 
+// Ways to keep a long-running pool busy and fair. Each is off by default.
+pub data Settings {
+  gives_leftovers: Bool = false,  // Whether capacity that nobody can pay for is given away.
+}
+
 // What one user brings to a round.
 pub data Request { guarantee: Units, credit: Credit, demand: Units }
 
 // What one user gets from a round.
 pub data Share {
   units: Units,          // The allocation.
-  afresh: Units,         // For comparison, the allocation if the round were divided with no memory.
+  afresh: Units,         // For comparison, the allocation if the round took no account of credit.
+  free: Units = 0,       // The part of the allocation that was left over, and cost nothing.
   allowance: Units,      // Credit that every user was given before the round.
-  earned: Units,         // Credit for the units of this user's guarantee that others borrowed.
-  spent: Units,          // Credit paid for the units above this user's guarantee.
+  earned: Units,         // Credit for the units of this user's guarantee that others paid for.
+  spent: Units,          // Credit paid for the units above this user's guarantee, unless free.
   forfeited: Units = 0,  // Credit that would have taken the balance over max_credit.
   credit: Credit,        // The balance to bring to the next round.
 }
@@ -45,7 +51,8 @@ Problem is Shown {
 
 // Divides one round's capacity, and returns a share for each request, in the same order. This is
 // for callers who store the credits themselves. A Pool remembers them for you.
-pub fn divide(capacity: Units, requests: [Request]) -> List<Share> fails Problem {
+pub fn divide(capacity: Units, requests: [Request], settings: Settings = Settings {}) -> List<Share>
+    fails Problem {
   claim never panics
   claim terminates
   claim if unguaranteed(capacity, requests) < 0 { fails :overcommitted } else { succeeds }
@@ -70,14 +77,22 @@ pub fn divide(capacity: Units, requests: [Request]) -> List<Share> fails Problem
   lenders = requests.map(request => request.as_lender())
   earned = fill(lenders, spent.sum())
   equal_parts = fill(requests.map(request => Vessel { floor: 0, room: request.excess() }), spare)
+  free = if settings.gives_leftovers {
+    unmet =
+      List.filled_by(requests.size, i => Vessel { floor: 0, room: requests[i].excess() - spent[i] })
+    fill(unmet, spare - spent.sum())
+  } else {
+    List<Units>.filled(requests.size, 0)
+  }
 
   shares = List.filled_by(requests.size, i => {
     // Refusing a balance that's too large would cost everyone else their guarantee.
     balance = requests[i].credit + allowance + earned[i] - spent[i]
     credit = min(balance, max_credit)
     Share {
-      units: requests[i].assured() + spent[i],
+      units: requests[i].assured() + spent[i] + free[i],
       afresh: requests[i].assured() + equal_parts[i],
+      free: free[i],
       allowance,
       earned: earned[i],
       spent: spent[i],

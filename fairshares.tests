@@ -94,11 +94,12 @@ test "every small round of three users matches the model" {
   }
 
   unguaranteed_units = each(0, 1, 4)
+  settings = Settings { gives_leftovers: each(false, true) }
   for a in choices {
     for b in choices {
       for c in choices {
         capacity = a.guarantee + b.guarantee + c.guarantee + unguaranteed_units
-        expect divide(capacity, [a, b, c]) == model.divide(capacity, [a, b, c])
+        expect divide(capacity, [a, b, c], settings) == model.divide(capacity, [a, b, c], settings)
       }
     }
   }
@@ -107,7 +108,8 @@ test "every small round of three users matches the model" {
 test "generated rounds match the model" (users: List<(u8, u8, u8)>, unguaranteed_units: u8) {
   requests = users.map(((guarantee, credit, demand)) => request(guarantee, credit, demand))
   capacity = requests.sum(user => Int(user.guarantee)) + unguaranteed_units
-  expect divide(capacity, requests) == model.divide(capacity, requests)
+  settings = Settings { gives_leftovers: each(false, true) }
+  expect divide(capacity, requests, settings) == model.divide(capacity, requests, settings)
 }
 
 test "generated rounds near the limit on credit match the model" (
@@ -116,5 +118,6 @@ test "generated rounds near the limit on credit match the model" (
 ) {
   requests = users.map(((guarantee, gap, demand)) => request(guarantee, max_credit - gap, demand))
   capacity = requests.sum(user => Int(user.guarantee)) + unguaranteed_units
-  expect divide(capacity, requests) == model.divide(capacity, requests)
+  settings = Settings { gives_leftovers: each(false, true) }
+  expect divide(capacity, requests, settings) == model.divide(capacity, requests, settings)
 }

@@ -1,11 +1,11 @@
 // A slow, plain round that lends one unit at a time. It shares only types with the package.
 
-import ./fairshares { Request, Share }
+import ./fairshares { Request, Settings, Share }
 
 // This is the 10^28 that the README gives, written out so that a change to max_credit would show.
 pub const credit_limit: i128 = 10_000_000_000_000_000_000_000_000_000
 
-pub fn divide(capacity: Int, requests: [Request]) -> List<Share> {
+pub fn divide(capacity: Int, requests: [Request], settings: Settings = Settings {}) -> List<Share> {
   users = List.filled_by(requests.size, i => i)
   unguaranteed = capacity - requests.sum(request => Int(request.guarantee))
   var allowance = 0
@@ -32,6 +32,15 @@ pub fn divide(capacity: Int, requests: [Request]) -> List<Share> {
     if lenders.min_by(i => (balances[i], i)) is some(lender) {
       shares[lender].earned += 1
       balances[lender] += 1
+    }
+  }
+
+  if settings.gives_leftovers {
+    for _ in shares.sum(share => Int(share.units))..capacity {
+      wanting = users.filter(i => shares[i].units < requests[i].demand)
+      next = wanting.min_by(i => (shares[i].free, i)) else break
+      shares[next].units += 1
+      shares[next].free += 1
     }
   }
 

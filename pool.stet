@@ -8,6 +8,7 @@ pub data Account { guarantee: Units, credit: Credit, opening_credit: Credit, tot
 pub data Totals {
   units: i128 = 0,
   afresh: i128 = 0,
+  free: i128 = 0,
   allowance: i128 = 0,
   earned: i128 = 0,
   spent: i128 = 0,
@@ -18,6 +19,7 @@ pub type Pool {
   pub readonly capacity: Units,
   pub readonly guaranteed: Units,             // The sum of all the guarantees.
   pub readonly accounts: Map<Text, Account>,  // By name, in the order that they were added.
+  pub readonly settings: Settings,
 }
   claim @guaranteed == @accounts.values().sum(account => account.guarantee)
   claim @guaranteed <= @capacity
@@ -31,7 +33,7 @@ pub fn Pool.new(capacity: Units) -> Pool {
   claim terminates
   claim result.capacity == capacity and result.accounts.is_empty()
 
-  Pool { capacity, guaranteed: 0, accounts: Map() }
+  Pool { capacity, guaranteed: 0, accounts: Map(), settings: Settings {} }
 }
 
 // The credit is how many units the user can borrow before earning any. If all the capacity is
@@ -113,6 +115,11 @@ pub fn Pool.set_capacity(edit self, capacity: Units) fails Problem {
   @capacity = capacity
 }
 
+// While this is on, capacity that's idle after the paid lending goes free to those who want more.
+pub fn Pool.set_gives_leftovers(edit self, gives_leftovers: Bool) {
+  @settings.gives_leftovers = gives_leftovers
+}
+
 // Rounds down, and returns none if there are no users. Balances tend to grow over time, so this is
 // a guide to a latecomer's opening credit. It counts idle users, who may hold most of the credit.
 pub fn Pool.average_credit(self) -> Credit? {
@@ -155,7 +162,7 @@ pub fn Pool.run_round(edit self, demands: Map<Text, Units>) -> Map<Text, Share> 
   claim if fails { identical(self, old self) }
   claim @capacity == old @capacity and @accounts.keys() == before.keys()
   claim if succeeds {
-    result.keys() == before.keys() and result.values() == divide(@capacity, asked)
+    result.keys() == before.keys() and result.values() == divide(@capacity, asked, @settings)
   }
 
   claim if succeeds {
@@ -181,7 +188,7 @@ pub fn Pool.run_round(edit self, demands: Map<Text, Units>) -> Map<Text, Share> 
   })
 
   prove requests == asked
-  shares = divide(@capacity, requests)
+  shares = divide(@capacity, requests, @settings)
   var by_name = Map<Text, Share>()
   by_name.reserve(shares.size)
   for at, share in shares {
@@ -203,6 +210,7 @@ fn Account.record(edit self, share: Share) {
   @credit = share.credit
   add_to_total(edit @totals.units, share.units)
   add_to_total(edit @totals.afresh, share.afresh)
+  add_to_total(edit @totals.free, share.free)
   add_to_total(edit @totals.allowance, share.allowance)
   add_to_total(edit @totals.earned, share.earned)
   add_to_total(edit @totals.spent, share.spent)

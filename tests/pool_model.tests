@@ -1,6 +1,6 @@
 // Takes a pool and a plain list of users through the same drawn steps, and compares the two.
 
-import fairshares { Account, Credit, Pool, Problem, Request, Share, Totals, Units }
+import fairshares { Account, Credit, Pool, Problem, Request, Settings, Share, Totals, Units }
 import ../model { credit_limit }
 
 // These aren't in alphabetical order, so that sorting the users would show.
@@ -34,11 +34,12 @@ type Step =
   | remove(Name)
   | guarantee(Name, Amount)
   | capacity(Amount)
+  | gives_leftovers(Bool)
   | round(List<Amount>)
   | round_naming(Name, List<Amount>)  // That user asks too, whether or not they're in the pool.
 
 data Member { name: Text, account: Account }
-data Plain { capacity: Units, members: List<Member> }
+data Plain { capacity: Units, members: List<Member>, settings: Settings = Settings {} }
 
 fn Plain.find(self, name: Str) -> Int? { @members.find_where(member => member.name == name) }
 
@@ -111,9 +112,9 @@ fn run_round(edit pool: Pool, edit plain: Plain, demands: Map<Text, Units>) {
 
   // The model lends one unit at a time, so with a huge capacity, the proved `divide` stands in.
   expected = if plain.capacity <= 12 {
-    model.divide(plain.capacity, requests)
+    model.divide(plain.capacity, requests, plain.settings)
   } else {
-    fairshares.divide(plain.capacity, requests)
+    fairshares.divide(plain.capacity, requests, plain.settings)
   }
 
   shares = pool.run_round(demands)
@@ -124,6 +125,7 @@ fn run_round(edit pool: Pool, edit plain: Plain, demands: Map<Text, Units>) {
     account.credit = share.credit
     account.totals.units += share.units
     account.totals.afresh += share.afresh
+    account.totals.free += share.free
     account.totals.allowance += share.allowance
     account.totals.earned += share.earned
     account.totals.spent += share.spent
@@ -134,6 +136,7 @@ fn run_round(edit pool: Pool, edit plain: Plain, demands: Map<Text, Units>) {
 fn expect_same(pool: Pool, plain: Plain) {
   expect pool.accounts.map((name, account) => Member { name, account }) == plain.members
   expect pool.capacity == plain.capacity and pool.guaranteed == plain.guaranteed()
+  expect pool.settings == plain.settings
   if plain.members.is_empty() {
     expect pool.average_credit() is none
   } else {
@@ -157,6 +160,10 @@ fn compare(scale: Scale, founders: Founders, steps: [Step]) {
       :remove(name) => remove(edit pool, edit plain, name.name)
       :guarantee(name, units) => set_guarantee(edit pool, edit plain, name.name, units.units(scale))
       :capacity(units) => set_capacity(edit pool, edit plain, units.units(scale))
+      :gives_leftovers(is_on) => {
+        pool.set_gives_leftovers(is_on)
+        plain.settings.gives_leftovers = is_on
+      }
       :round(wanted) => run_round(edit pool, edit plain, plain.demands(wanted, scale))
       :round_naming(name, wanted) => {
         var demands = plain.demands(wanted, scale)
