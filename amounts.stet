@@ -1,4 +1,4 @@
-// The two kinds of number in this package.
+// The kinds of number in this package.
 
 // An amount of whatever is being divided, such as cores, bytes or requests.
 pub type Units = Int where 0 <= it
@@ -9,3 +9,9 @@ pub const max_credit: i128 = 10_000_000_000_000_000_000_000_000_000
 
 // One credit pays for one borrowed unit in one round.
 pub type Credit = i128 where 0 <= it <= max_credit
+
+// A gain of credit, or a loss if it's negative.
+pub type CreditChange = i128 where -max_credit <= it <= max_credit
+
+// A number of rounds. The longer it is, the more slowly credit fades.
+pub type Memory = Int where 1 <= it

@@ -10,15 +10,19 @@ must terminate
 part pool, rules, laws
 
 import ./amounts
+import ./fading { fade }
 import ./water { Vessel, fill }
 
 pub type Units = amounts.Units
 pub type Credit = amounts.Credit
+pub type CreditChange = amounts.CreditChange
+pub type Memory = amounts.Memory
 
 pub const max_credit: i128 = amounts.max_credit
 
 // Ways to keep a long-running pool busy and fair. Each is off by default.
 pub data Settings {
+  memory: Memory? = none,         // Each round starts by sharing out 1 / memory of every balance.
   gives_leftovers: Bool = false,  // Whether capacity that nobody can pay for is given away.
 }
 
@@ -27,14 +31,15 @@ pub data Request { guarantee: Units, credit: Credit, demand: Units }
 
 // What one user gets from a round.
 pub data Share {
-  units: Units,          // The allocation.
-  afresh: Units,         // For comparison, the allocation if the round took no account of credit.
-  free: Units = 0,       // The part of the allocation that was left over, and cost nothing.
-  allowance: Units,      // Credit that every user was given before the round.
-  earned: Units,         // Credit for the units of this user's guarantee that others paid for.
-  spent: Units,          // Credit paid for the units above this user's guarantee, unless free.
-  forfeited: Units = 0,  // Credit that would have taken the balance over max_credit.
-  credit: Credit,        // The balance to bring to the next round.
+  units: Units,              // The allocation.
+  afresh: Units,             // For comparison, the allocation if the round ignored credit.
+  free: Units = 0,           // The part of the allocation that was left over, and cost nothing.
+  fading: CreditChange = 0,  // The net credit that this user gained or lost by fading.
+  allowance: Units,          // Credit that every user was given before the round.
+  earned: Units,             // Credit that others paid for units of this user's guarantee.
+  spent: Units,              // Credit paid for units above this user's guarantee.
+  forfeited: Units = 0,      // Credit that would have taken the balance over max_credit.
+  credit: Credit,            // The balance to bring to the next round.
 }
 
 pub type Problem = overcommitted | name_taken(Text) | unknown_user(Text)
@@ -70,11 +75,17 @@ pub fn divide(capacity: Units, requests: [Request], settings: Settings = Setting
   if guaranteed > capacity { fail :overcommitted }
   if requests.is_empty() { return [] }
 
+  faded: [Request] = if settings.memory is some(memory) {
+    after_fading(requests, memory)
+  } else {
+    requests
+  }
+
   // Rounding up treats everyone alike, and gives out enough to pay for every unit.
   allowance: Units = (capacity - Int(guaranteed)).ceil_div(requests.size)
   spare = Units(capacity - requests.sum(request => i128(request.assured())))
-  spent = fill(requests.map(request => request.as_borrower(allowance)), spare)
-  lenders = requests.map(request => request.as_lender())
+  spent = fill(faded.map(request => request.as_borrower(allowance)), spare)
+  lenders = faded.map(request => request.as_lender())
   earned = fill(lenders, spent.sum())
   equal_parts = fill(requests.map(request => Vessel { floor: 0, room: request.excess() }), spare)
   free = if settings.gives_leftovers {
@@ -87,12 +98,13 @@ pub fn divide(capacity: Units, requests: [Request], settings: Settings = Setting
 
   shares = List.filled_by(requests.size, i => {
     // Refusing a balance that's too large would cost everyone else their guarantee.
-    balance = requests[i].credit + allowance + earned[i] - spent[i]
+    balance = faded[i].credit + allowance + earned[i] - spent[i]
     credit = min(balance, max_credit)
     Share {
       units: requests[i].assured() + spent[i] + free[i],
       afresh: requests[i].assured() + equal_parts[i],
       free: free[i],
+      fading: faded[i].credit - requests[i].credit,
       allowance,
       earned: earned[i],
       spent: spent[i],
@@ -106,6 +118,11 @@ pub fn divide(capacity: Units, requests: [Request], settings: Settings = Setting
   prove shares.sum(share => share.earned) == earned.sum()
   prove lenders.sum(lender => lender.room) == requests.sum(request => unused(request))
   shares
+}
+
+fn after_fading(requests: [Request], memory: Memory) -> List<Request> {
+  credits = fade(requests.map(request => request.credit), memory)
+  List.filled_by(requests.size, i => Request { ..requests[i], credit: credits[i] })
 }
 
 // The units that this user gets whatever the others do.

@@ -94,7 +94,7 @@ test "every small round of three users matches the model" {
   }
 
   unguaranteed_units = each(0, 1, 4)
-  settings = Settings { gives_leftovers: each(false, true) }
+  settings = Settings { memory: each(none, 1, 2), gives_leftovers: each(false, true) }
   for a in choices {
     for b in choices {
       for c in choices {
@@ -108,7 +108,11 @@ test "every small round of three users matches the model" {
 test "generated rounds match the model" (users: List<(u8, u8, u8)>, unguaranteed_units: u8) {
   requests = users.map(((guarantee, credit, demand)) => request(guarantee, credit, demand))
   capacity = requests.sum(user => Int(user.guarantee)) + unguaranteed_units
-  settings = Settings { gives_leftovers: each(false, true) }
+  settings = Settings {
+    memory: each(none, 1, 7, Int.max_value()),
+    gives_leftovers: each(false, true),
+  }
+
   expect divide(capacity, requests, settings) == model.divide(capacity, requests, settings)
 }
 
@@ -118,6 +122,10 @@ test "generated rounds near the limit on credit match the model" (
 ) {
   requests = users.map(((guarantee, gap, demand)) => request(guarantee, max_credit - gap, demand))
   capacity = requests.sum(user => Int(user.guarantee)) + unguaranteed_units
-  settings = Settings { gives_leftovers: each(false, true) }
+  settings = Settings {
+    memory: each(none, 1, 7, Int.max_value()),
+    gives_leftovers: each(false, true),
+  }
+
   expect divide(capacity, requests, settings) == model.divide(capacity, requests, settings)
 }

@@ -5,13 +5,29 @@ import ./fairshares { Request, Settings, Share }
 // This is the 10^28 that the README gives, written out so that a change to max_credit would show.
 pub const credit_limit: i128 = 10_000_000_000_000_000_000_000_000_000
 
+// Returns each user's balance after fading.
+fn fade(requests: [Request], memory: Int) -> List<i128> {
+  if requests.is_empty() { return [] }
+  pot = requests.sum(request => request.credit / memory)
+  var balances =
+    requests.map(request => request.credit - request.credit / memory + pot / requests.size)
+  richest_first = List.filled_by(requests.size, i => i).sorted_by(i => (-requests[i].credit, i))
+  for i in richest_first[..Int(pot % requests.size)] { balances[i] += 1 }
+  balances
+}
+
 pub fn divide(capacity: Int, requests: [Request], settings: Settings = Settings {}) -> List<Share> {
   users = List.filled_by(requests.size, i => i)
   unguaranteed = capacity - requests.sum(request => Int(request.guarantee))
   var allowance = 0
   while not users.is_empty() and allowance * users.size < unguaranteed { allowance += 1 }
 
-  var balances = requests.map(request => request.credit + allowance)
+  faded = match settings.memory {
+    some(memory) => fade(requests, memory)
+    none => requests.map(request => i128(request.credit))
+  }
+
+  var balances = faded.map(credit => credit + allowance)
   var shares = requests.map(request => Share {
     units: min(request.demand, request.guarantee),
     afresh: min(request.demand, request.guarantee),
@@ -50,6 +66,7 @@ pub fn divide(capacity: Int, requests: [Request], settings: Settings = Settings 
       shares[i].forfeited += 1
     }
 
+    shares[i].fading = faded[i] - requests[i].credit
     shares[i].credit = balances[i]
   }
 

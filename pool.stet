@@ -9,6 +9,7 @@ pub data Totals {
   units: i128 = 0,
   afresh: i128 = 0,
   free: i128 = 0,
+  fading: i128 = 0,
   allowance: i128 = 0,
   earned: i128 = 0,
   spent: i128 = 0,
@@ -115,6 +116,9 @@ pub fn Pool.set_capacity(edit self, capacity: Units) fails Problem {
   @capacity = capacity
 }
 
+// With a memory, credit fades at the start of every round. Passing none turns that off.
+pub fn Pool.set_memory(edit self, memory: Memory?) { @settings.memory = memory }
+
 // While this is on, capacity that's idle after the paid lending goes free to those who want more.
 pub fn Pool.set_gives_leftovers(edit self, gives_leftovers: Bool) {
   @settings.gives_leftovers = gives_leftovers
@@ -211,6 +215,7 @@ fn Account.record(edit self, share: Share) {
   add_to_total(edit @totals.units, share.units)
   add_to_total(edit @totals.afresh, share.afresh)
   add_to_total(edit @totals.free, share.free)
+  add_to_total(edit @totals.fading, share.fading)
   add_to_total(edit @totals.allowance, share.allowance)
   add_to_total(edit @totals.earned, share.earned)
   add_to_total(edit @totals.spent, share.spent)
@@ -218,8 +223,10 @@ fn Account.record(edit self, share: Share) {
 }
 
 // This sum is the one place where a pool may panic, so put nothing else here. A total starts at
-// zero and gains less than 2^63 in a round, so it would take more than 2^64 rounds to overflow.
-fn add_to_total(edit total: i128, amount: Units) { total += amount }
+// zero and gains less than 2^63 in a round, so it would take more than 10^19 rounds to overflow.
+// Fading can move more in a round, but the account balances, so its total stays within max_credit
+// of the net of the others.
+fn add_to_total(edit total: i128, amount: i128) { total += amount }
 
 pub spec fn Account.is_balanced(self) -> Bool {
   @credit

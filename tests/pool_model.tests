@@ -1,6 +1,8 @@
 // Takes a pool and a plain list of users through the same drawn steps, and compares the two.
 
-import fairshares { Account, Credit, Pool, Problem, Request, Settings, Share, Totals, Units }
+import fairshares {
+  Account, Credit, Memory, Pool, Problem, Request, Settings, Share, Totals, Units,
+}
 import ../model { credit_limit }
 
 // These aren't in alphabetical order, so that sorting the users would show.
@@ -34,6 +36,7 @@ type Step =
   | remove(Name)
   | guarantee(Name, Amount)
   | capacity(Amount)
+  | memory(Amount)  // Zero turns it off.
   | gives_leftovers(Bool)
   | round(List<Amount>)
   | round_naming(Name, List<Amount>)  // That user asks too, whether or not they're in the pool.
@@ -126,6 +129,7 @@ fn run_round(edit pool: Pool, edit plain: Plain, demands: Map<Text, Units>) {
     account.totals.units += share.units
     account.totals.afresh += share.afresh
     account.totals.free += share.free
+    account.totals.fading += share.fading
     account.totals.allowance += share.allowance
     account.totals.earned += share.earned
     account.totals.spent += share.spent
@@ -160,6 +164,11 @@ fn compare(scale: Scale, founders: Founders, steps: [Step]) {
       :remove(name) => remove(edit pool, edit plain, name.name)
       :guarantee(name, units) => set_guarantee(edit pool, edit plain, name.name, units.units(scale))
       :capacity(units) => set_capacity(edit pool, edit plain, units.units(scale))
+      :memory(rounds) => {
+        memory = Memory.of(rounds.units(scale))
+        pool.set_memory(memory)
+        plain.settings.memory = memory
+      }
       :gives_leftovers(is_on) => {
         pool.set_gives_leftovers(is_on)
         plain.settings.gives_leftovers = is_on

@@ -1,6 +1,6 @@
 // Checks what the README tells callers to do, and to expect.
 
-import fairshares { Credit, Pool, Units }
+import fairshares { Credit, Memory, Pool, Units }
 
 test "the README's example gives the shares that it prints" {
   var pool = Pool.new(10)
@@ -44,6 +44,11 @@ test "Units.of and Credit.of turn away just the numbers that are out of range" {
   limit: i128 = 10_000_000_000_000_000_000_000_000_000
   expect Credit.of(-1) is none and Credit.of(0) == 0
   expect Credit.of(limit) == limit and Credit.of(limit + 1) is none
+}
+
+test "Memory.of turns away zero or less" {
+  expect Memory.of(-1) is none and Memory.of(0) is none
+  expect Memory.of(1) == 1 and Memory.of(Int.max_value()) == Int.max_value()
 }
 
 test "if the lender keeps all the credit or leaves with it, it takes an allowance to borrow" {
