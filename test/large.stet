@@ -1,30 +1,62 @@
 // Runs a million users, with amounts so large that lending unit by unit would never finish.
-import fairshares { Pool, Units }
+import fairshares { Pool, Share, Units, max_credit }
 import random
 
 const users = 1_000_000
 const guarantee = 1 << 41
 
 fn main() {
-  var rng = random.new(1), pool = Pool.new(2 * guarantee * users)
+  var rng = random.new(1)
+  run_with_no_settings(edit rng)
+  run_with_both_settings(edit rng)
+}
+
+fn run_with_no_settings(edit rng: random.Rng) {
+  var pool = Pool.new(2 * guarantee * users)
   for user in 0..users {
     pool.add_user("user {user}", guarantee, rng.below(guarantee))
   }
 
-  for _ in 0..3 {
-    var demands = Map<Text, Units>()
-    for name, _ in pool.accounts { demands[name] = rng.below(10 * guarantee) }
+  for _ in 0..3 { _ = run_checked_round(edit pool, edit rng) }
+}
 
-    start = Clock.monotonic()
-    shares = pool.run_round(demands)
-    Console.print("a round of {users} users took {Clock.monotonic() - start}")
+// Credits of every size give the longest searches. Most users have none, and so need the leftovers
+// until the memory is short enough to give them plenty.
+fn run_with_both_settings(edit rng: random.Rng) {
+  var pool = Pool.new(Int.max_value())
+  for user in 0..users {
+    credit: i128 = if user % 10 == 0 { max_credit / (1 + rng.below(1000)) } else { 0 }
+    pool.add_user("user {user}", guarantee, credit)
+  }
 
-    idle = pool.capacity - shares.values().sum(share => Int(share.units))
-    if idle < 0 { panic("more than the capacity was handed out") }
-    for name, share in shares {
-      demand = demands[name]
-      if not (min(demand, guarantee) <= share.units <= demand) { panic("a share is out of bounds") }
-      if idle > 0 and share.units < demand and share.credit > 0 { panic("capacity was wasted") }
+  pool.set_gives_leftovers(true)
+  for memory in [Int.max_value(), 3, 1] {
+    pool.set_memory(memory)
+    shares = run_checked_round(edit pool, edit rng)
+    if shares.sum(share => i128(share.fading)) != 0 { panic("fading made or destroyed credit") }
+    if shares.all(share => share.fading == 0) { panic("nothing faded") }
+    if shares.any(share => share.free > 0) != (memory == Int.max_value()) {
+      panic("units should be free just when the memory is longest")
     }
   }
+}
+
+fn run_checked_round(edit pool: Pool, edit rng: random.Rng) -> List<Share> {
+  var demands = Map<Text, Units>()
+  for name, _ in pool.accounts { demands[name] = rng.below(10 * guarantee) }
+
+  start = Clock.monotonic()
+  shares = pool.run_round(demands)
+  Console.print("a round of {users} users took {Clock.monotonic() - start} with {pool.settings}")
+
+  idle = pool.capacity - shares.values().sum(share => Int(share.units))
+  if idle < 0 { panic("more than the capacity was handed out") }
+  for name, share in shares {
+    demand = demands[name]
+    may_have_more = share.credit > 0 or pool.settings.gives_leftovers
+    if not (min(demand, guarantee) <= share.units <= demand) { panic("a share is out of bounds") }
+    if idle > 0 and share.units < demand and may_have_more { panic("capacity was wasted") }
+  }
+
+  shares.values()
 }
