@@ -69,6 +69,9 @@ pub fn divide(capacity: Units, requests: [Request], settings: Settings = Setting
   claim if succeeds { accounts_for_credit(capacity, requests, result) }
   claim if succeeds { serves_richest_first(requests, result) }
   claim if succeeds { rewards_poorest_first(requests, result) }
+  claim if succeeds { fades_credit(settings, requests, result) }
+  claim if succeeds { fading_does_no_harm(requests, result) }
+  claim if succeeds { gives_leftovers_away(settings, capacity, requests, result) }
   claim if succeeds { compares_with_equal_split(capacity, requests, result) }
 
   guaranteed = requests.sum(request => i128(request.guarantee))
@@ -76,21 +79,37 @@ pub fn divide(capacity: Units, requests: [Request], settings: Settings = Setting
   if requests.is_empty() { return [] }
 
   faded: [Request] = if settings.memory is some(memory) {
+    prove requests.map(request => request.credit).sum(credit => credit / memory)
+      == requests.sum(request => request.credit / memory)
     after_fading(requests, memory)
   } else {
     requests
   }
 
+  prove faded.size == requests.size
+  prove every i, request in requests {
+    faded[i].guarantee == request.guarantee and faded[i].demand == request.demand
+  }
+
+  prove faded.sum(request => request.credit) == requests.sum(request => request.credit)
+
   // Rounding up treats everyone alike, and gives out enough to pay for every unit.
   allowance: Units = (capacity - Int(guaranteed)).ceil_div(requests.size)
   spare = Units(capacity - requests.sum(request => i128(request.assured())))
-  spent = fill(faded.map(request => request.as_borrower(allowance)), spare)
+  borrowers = faded.map(request => request.as_borrower(allowance))
+  spent = fill(borrowers, spare)
+  prove if spent.sum() < spare {
+    every i, borrower in borrowers { spent[i] == borrower.room }
+  }
+
   lenders = faded.map(request => request.as_lender())
   earned = fill(lenders, spent.sum())
   equal_parts = fill(requests.map(request => Vessel { floor: 0, room: request.excess() }), spare)
   free = if settings.gives_leftovers {
     unmet =
       List.filled_by(requests.size, i => Vessel { floor: 0, room: requests[i].excess() - spent[i] })
+    prove unmet.sum(vessel => vessel.room)
+      == requests.sum(request => request.demand) - (capacity - spare) - spent.sum()
     fill(unmet, spare - spent.sum())
   } else {
     List<Units>.filled(requests.size, 0)
@@ -116,11 +135,28 @@ pub fn divide(capacity: Units, requests: [Request], settings: Settings = Setting
   // Naming these totals keeps the proof quick.
   prove shares.sum(share => share.spent) == spent.sum()
   prove shares.sum(share => share.earned) == earned.sum()
+  prove shares.sum(share => share.free) == free.sum()
+  prove shares.sum(share => share.fading)
+    == faded.sum(request => request.credit) - requests.sum(request => request.credit)
+  prove shares.sum(share => share.units) == capacity - spare + spent.sum() + free.sum()
+  prove shares.sum(share => share.afresh) == capacity - spare + equal_parts.sum()
+  prove every part in free { part <= free.sum() }
+  prove every i, request in requests { request.credit + shares[i].fading == faded[i].credit }
   prove lenders.sum(lender => lender.room) == requests.sum(request => unused(request))
   shares
 }
 
 fn after_fading(requests: [Request], memory: Memory) -> List<Request> {
+  require not requests.is_empty()
+
+  claim result.size == requests.size
+  claim every i, request in requests {
+    result[i] == Request { ..request, credit: result[i].credit }
+  }
+
+  claim result.map(request => request.credit)
+    == fade(requests.map(request => request.credit), memory)
+
   credits = fade(requests.map(request => request.credit), memory)
   List.filled_by(requests.size, i => Request { ..requests[i], credit: credits[i] })
 }

@@ -33,6 +33,7 @@ pub fn Pool.new(capacity: Units) -> Pool {
   claim never panics
   claim terminates
   claim result.capacity == capacity and result.accounts.is_empty()
+  claim result.settings == Settings { memory: none, gives_leftovers: false }
 
   Pool { capacity, guaranteed: 0, accounts: Map(), settings: Settings {} }
 }
@@ -52,7 +53,8 @@ pub fn Pool.add_user(edit self, name: Str, guarantee: Units, credit: Credit) fai
     @accounts.get(name) == Account { guarantee, credit, opening_credit: credit, totals: Totals {} }
   }
 
-  claim @capacity == old @capacity and leaves_others_alone(old self, self, name)
+  claim @capacity == old @capacity and @settings == old @settings
+  claim leaves_others_alone(old self, self, name)
   claim if succeeds { @accounts.keys() == (old @accounts).keys() + [name] }
 
   if @accounts.has(name) { fail :name_taken(name) }
@@ -71,7 +73,8 @@ pub fn Pool.remove_user(edit self, name: Str) -> Account fails Problem {
     (old @accounts).get(name) == result and not @accounts.has(name)
   }
 
-  claim @capacity == old @capacity and leaves_others_alone(old self, self, name)
+  claim @capacity == old @capacity and @settings == old @settings
+  claim leaves_others_alone(old self, self, name)
   claim @accounts.keys() == (old @accounts).keys().filter(other => other != name)
 
   account = @accounts.get(name) else fail :unknown_user(name)
@@ -96,7 +99,8 @@ pub fn Pool.set_guarantee(edit self, name: Str, guarantee: Units) fails Problem 
   }
 
   claim if fails { identical(self, old self) }
-  claim @capacity == old @capacity and leaves_others_alone(old self, self, name)
+  claim @capacity == old @capacity and @settings == old @settings
+  claim leaves_others_alone(old self, self, name)
   claim @accounts.keys() == (old @accounts).keys()
 
   edit account = @accounts.get(name) else fail :unknown_user(name)
@@ -117,10 +121,23 @@ pub fn Pool.set_capacity(edit self, capacity: Units) fails Problem {
 }
 
 // With a memory, credit fades at the start of every round. Passing none turns that off.
-pub fn Pool.set_memory(edit self, memory: Memory?) { @settings.memory = memory }
+pub fn Pool.set_memory(edit self, memory: Memory?) {
+  claim never panics
+  claim terminates
+  claim identical(self, Pool { ..old self, settings: Settings { ..old @settings, memory } })
+
+  @settings.memory = memory
+}
 
 // While this is on, capacity that's idle after the paid lending goes free to those who want more.
 pub fn Pool.set_gives_leftovers(edit self, gives_leftovers: Bool) {
+  claim never panics
+  claim terminates
+  claim identical(self, Pool {
+    ..old self,
+    settings: Settings { ..old @settings, gives_leftovers },
+  })
+
   @settings.gives_leftovers = gives_leftovers
 }
 
@@ -164,7 +181,8 @@ pub fn Pool.run_round(edit self, demands: Map<Text, Units>) -> Map<Text, Share> 
   }
 
   claim if fails { identical(self, old self) }
-  claim @capacity == old @capacity and @accounts.keys() == before.keys()
+  claim @capacity == old @capacity and @settings == old @settings
+  claim @accounts.keys() == before.keys()
   claim if succeeds {
     result.keys() == before.keys() and result.values() == divide(@capacity, asked, @settings)
   }
@@ -226,11 +244,18 @@ fn Account.record(edit self, share: Share) {
 // zero and gains less than 2^63 in a round, so it would take more than 10^19 rounds to overflow.
 // Fading can move more in a round, but the account balances, so its total stays within max_credit
 // of the net of the others.
-fn add_to_total(edit total: i128, amount: i128) { total += amount }
+fn add_to_total(edit total: i128, amount: i128) {
+  total = total.checked_add(amount) else panic("a total overflowed")
+}
 
 pub spec fn Account.is_balanced(self) -> Bool {
   @credit
-    == @opening_credit + @totals.allowance + @totals.earned - @totals.spent - @totals.forfeited
+    == @opening_credit
+      + @totals.fading
+      + @totals.allowance
+      + @totals.earned
+      - @totals.spent
+      - @totals.forfeited
 }
 
 pub spec fn is_recorded(share: Share, before: Account, after: Account) -> Bool {
@@ -239,6 +264,8 @@ pub spec fn is_recorded(share: Share, before: Account, after: Account) -> Bool {
     and after.credit == share.credit
     and after.totals.units == before.totals.units + share.units
     and after.totals.afresh == before.totals.afresh + share.afresh
+    and after.totals.free == before.totals.free + share.free
+    and after.totals.fading == before.totals.fading + share.fading
     and after.totals.allowance == before.totals.allowance + share.allowance
     and after.totals.earned == before.totals.earned + share.earned
     and after.totals.spent == before.totals.spent + share.spent
@@ -256,8 +283,11 @@ pub spec fn keeps_promises(
     demand = demands.get(name) else 0
     shares.get(name) is some(share)
       and min(demand, account.guarantee) <= share.units <= demand
-      and (share.units == demand or used == pool.capacity or share.credit == 0)
-      and before_limit(share) == account.credit + share.allowance + share.earned - share.spent
+      and (share.units == demand
+        or used == pool.capacity
+        or (share.credit == 0 and not pool.settings.gives_leftovers))
+      and before_limit(share)
+        == account.credit + share.fading + share.allowance + share.earned - share.spent
       and (share.forfeited == 0 or share.credit == max_credit)
   }
 }
