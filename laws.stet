@@ -66,3 +66,26 @@ pub proof fn modest_users_lose_nothing(capacity: Units, requests: [Request]) {
     }
   }
 }
+
+// Giving leftovers away adds my free units to my allocation, and changes nothing else in my share.
+pub proof fn free_units_cost_nobody_anything(
+  capacity: Units,
+  requests: [Request],
+  memory: Memory?,
+) {
+  claim if divide(capacity, requests, Settings { memory, gives_leftovers: false }) returns paid
+      and divide(capacity, requests, Settings { memory, gives_leftovers: true }) returns shares {
+    every i, share in shares {
+      share.units == paid[i].units + share.free
+        and share == Share { ..paid[i], units: share.units, free: share.free }
+    }
+  }
+}
+
+// The fresh division is what the settings are compared with, so they mustn't move it.
+pub proof fn afresh_ignores_settings(capacity: Units, requests: [Request], settings: Settings) {
+  claim if divide(capacity, requests) returns plain
+      and divide(capacity, requests, settings) returns shares {
+    every i, share in shares { share.afresh == plain[i].afresh }
+  }
+}
