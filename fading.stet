@@ -5,8 +5,7 @@ import ./amounts { Credit, Memory, Units, max_credit }
 import ./water { Vessel, fill }
 
 // Returns the new balances. Each user gives up their balance divided by the memory, and all of that
-// is shared equally. The odd credits go one each to the richest, with ties going to the earlier
-// one.
+// is shared equally. The odd credits go one each to the richest, and a tie goes to the earlier.
 pub fn fade(credits: [Credit], memory: Memory) -> List<Credit> {
   require not credits.is_empty()
 
@@ -14,6 +13,8 @@ pub fn fade(credits: [Credit], memory: Memory) -> List<Credit> {
   spec lowest = credits.min() else 0
   spec highest = credits.max() else 0
 
+  claim never panics
+  claim terminates
   claim result.size == credits.size and result.sum() == credits.sum()
   claim every i, credit in credits {
     0 <= result[i] - kept(credit, memory) - given_up / credits.size <= 1
@@ -27,6 +28,7 @@ pub fn fade(credits: [Credit], memory: Memory) -> List<Credit> {
     }
   }
 
+  // Nobody overtakes anyone, or passes the highest or the lowest balance.
   claim every i, richer in credits {
     every j, poorer in credits {
       if richer > poorer { result[i] >= result[j] }
@@ -37,28 +39,11 @@ pub fn fade(credits: [Credit], memory: Memory) -> List<Credit> {
 
   given = credits.map(credit => Credit(credit / memory))
   (equal_part, odd) = split_equally(given)
-  prove given.sum() == given_up
-  prove equal_part == given_up / credits.size
   odd_parts = fill(credits.map(credit => Vessel { floor: -credit, room: 1 }), odd)
-  prove every a in credits {
-    every b in credits {
-      if a <= b {
-        a / memory <= b / memory and kept(a, memory) <= kept(b, memory)
-      }
-    }
-  } by {
-    richer_gives_and_keeps_more(a, b, memory)
-  }
 
-  prove credits.has(lowest) and credits.has(highest)
+  // Nobody gets back less than the poorest gave, or more than the richest did.
   prove every gift in given { lowest / memory <= gift <= highest / memory }
-  prove (lowest / memory) * credits.size <= given.sum() <= (highest / memory) * credits.size
-  prove lowest / memory <= equal_part
-  prove equal_part + min(odd, 1) <= highest / memory
-  prove every i in 0..credits.size { odd_parts[i] <= min(odd, 1) }
-  prove every i in 0..credits.size {
-    lowest <= credits[i] - given[i] + equal_part + odd_parts[i] <= highest
-  }
+  prove lowest / memory <= equal_part and equal_part + min(odd, 1) <= highest / memory
 
   List.filled_by(credits.size, i => credits[i] - given[i] + equal_part + odd_parts[i])
 }
@@ -77,8 +62,6 @@ fn split_equally(credits: [Credit]) -> (Credit, Units) {
 
     undivided = credit + remainder
     prove credits[..at].sum() <= max_credit * at
-    prove credits[..at].sum() + credit <= max_credit * credits.size
-    prove (quotient + undivided / credits.size) * credits.size <= credits[..at].sum() + credit
     quotient += undivided / credits.size
     remainder = Int(undivided % credits.size)
   }
@@ -87,9 +70,3 @@ fn split_equally(credits: [Credit]) -> (Credit, Units) {
 }
 
 spec fn kept(credit: Credit, memory: Memory) -> Int { credit - credit / memory }
-
-proof fn richer_gives_and_keeps_more(poorer: Credit, richer: Credit, memory: Memory) {
-  claim if poorer <= richer {
-    poorer / memory <= richer / memory and kept(poorer, memory) <= kept(richer, memory)
-  }
-}

@@ -86,8 +86,8 @@ pub fn divide(capacity: Units, requests: [Request], settings: Settings = Setting
     requests
   }
 
-  prove faded.size == requests.size
-  prove every i, request in requests {
+  // Fading changes nothing but credit. Saying so keeps the proof quick.
+  prove faded.size == requests.size and every i, request in requests {
     faded[i].guarantee == request.guarantee and faded[i].demand == request.demand
   }
 
@@ -98,6 +98,8 @@ pub fn divide(capacity: Units, requests: [Request], settings: Settings = Setting
   spare = Units(capacity - requests.sum(request => i128(request.assured())))
   borrowers = faded.map(request => request.as_borrower(allowance))
   spent = fill(borrowers, spare)
+
+  // If anything is left over, then everyone has bought all that they could.
   prove if spent.sum() < spare {
     every i, borrower in borrowers { spent[i] == borrower.room }
   }
@@ -135,13 +137,8 @@ pub fn divide(capacity: Units, requests: [Request], settings: Settings = Setting
   // Naming these totals keeps the proof quick.
   prove shares.sum(share => share.spent) == spent.sum()
   prove shares.sum(share => share.earned) == earned.sum()
-  prove shares.sum(share => share.free) == free.sum()
-  prove shares.sum(share => share.fading)
-    == faded.sum(request => request.credit) - requests.sum(request => request.credit)
   prove shares.sum(share => share.units) == capacity - spare + spent.sum() + free.sum()
   prove shares.sum(share => share.afresh) == capacity - spare + equal_parts.sum()
-  prove every part in free { part <= free.sum() }
-  prove every i, request in requests { request.credit + shares[i].fading == faded[i].credit }
   prove lenders.sum(lender => lender.room) == requests.sum(request => unused(request))
   shares
 }

@@ -1,5 +1,5 @@
-// Harms that the rules of a round have to rule out between them. Each follows from the claims on
-// `divide`, so a change to a rule that let one in would be refused here.
+// Harms that the rules of a round have to rule out between them. Each is proved of `divide` itself,
+// so a change to a rule that let one in would be refused here.
 
 part of fairshares
 
@@ -29,10 +29,6 @@ pub proof fn credit_never_drains(capacity: Units, requests: [Request]) {
       earned = shares.sum(share => share.earned)
       prove allowance * requests.size >= unguaranteed(capacity, requests)
       prove shares.sum(share => share.allowance) == allowance * requests.size
-      prove shares.sum(share => share.fading) == 0
-      prove every i, request in requests {
-        shares[i].units == request.guarantee - unused(request) + shares[i].spent + shares[i].free
-      }
 
       prove shares.sum(share => share.units)
         == requests.sum(request => request.guarantee)
@@ -48,7 +44,6 @@ pub proof fn credit_never_drains(capacity: Units, requests: [Request]) {
       prove shares.sum(share => before_limit(share))
         == shares.sum(share => share.credit) + shares.sum(share => share.forfeited)
       if not shares.any(share => share.credit == max_credit) {
-        prove every i in 0..requests.size { shares[i].forfeited == 0 }
         prove shares.sum(share => share.forfeited) == 0
       }
     }

@@ -211,6 +211,12 @@ pub fn Pool.run_round(edit self, demands: Map<Text, Units>) -> Map<Text, Share> 
 
   prove requests == asked
   shares = divide(@capacity, requests, @settings)
+
+  // The rule on leftovers is about the total. Stating it for each user keeps the proof quick.
+  prove if @settings.gives_leftovers and shares.sum(share => share.units) < @capacity {
+    every i, request in requests { shares[i].units == request.demand }
+  }
+
   var by_name = Map<Text, Share>()
   by_name.reserve(shares.size)
   for at, share in shares {
