@@ -8,18 +8,18 @@ These hold under any settings.
 
 1. I always get the lesser of my demand and my guarantee, whatever anyone's credit is.
 2. I never get more than I asked for, and together we never get more than the capacity.
-3. Capacity sits idle only when nobody who wants more can pay for it. With leftovers given away, it's
-   idle only when everyone has all that they asked for.
+3. Capacity sits idle only when nobody who wants more can pay for it. With leftovers given away,
+   it's idle only when everyone has all that they asked for.
 4. Every credit that I gain or lose is accounted for, so my balance adds up exactly from my opening
    credit and my totals. I never spend what I don't have.
 5. Spare capacity goes first to those with the most credit.
 6. The poorest lenders are rewarded first.
 7. A call that's refused changes nothing.
-8. If I keep within my guarantee, only fading can cost me credit. A round never shrinks our credit as
-   a whole unless someone is at the limit.
+8. If I keep within my guarantee, only fading can cost me credit. A round never shrinks our credit
+   as a whole unless someone is at the limit.
 9. I keep my place in the order for as long as I stay in the pool.
-10. Fading neither makes nor destroys credit, and never puts anyone ahead of someone who had more. No
-    balance fades to above the highest or below the lowest that there was.
+10. Fading neither makes nor destroys credit, and never puts anyone ahead of someone who had more.
+    No balance fades to above the highest or below the lowest that there was.
 11. Free units change nobody's credit, and take nothing from anyone's allocation.
 12. Neither setting affects `afresh`, and changing a setting changes no account.
 
@@ -29,10 +29,11 @@ These hold under any settings.
   credits of fading, and for the odd units of leftovers and of a fresh division.
 - Leftovers are split with no regard to guarantees, or to what anyone paid for in that round.
 - A larger guarantee doesn't bring a larger allowance, or a larger part of the faded credit.
-- Rounding the allowance up makes credit grow even if all the capacity is used: with 100 users and 10
-  units, each gains 0.9 a round. Fading doesn't stop that, since it only moves credit.
+- Rounding the allowance up makes credit grow even if all the capacity is used: with 100 users and
+  10 units, each gains 0.9 a round. Fading doesn't stop that, since it only moves credit.
 - Adding a user again after removing them opens a new account, last in order.
 - Changing a guarantee or the capacity leaves all credit as it was.
-- If a call has two things wrong with it, a taken or unknown name is reported before `:overcommitted`.
-  A round reports the first unknown name in its demands, even if that name wants nothing.
+- If a call has two things wrong with it, a taken or unknown name is reported before
+  `:overcommitted`. A round reports the first unknown name in its demands, even if that name wants
+  nothing.
 - Names are compared exactly, so case and spaces matter.

@@ -28,24 +28,87 @@ cat gets 6 (3 afresh), credit 7
 demo/main.stet is a longer example, which `stet run demo/main.stet` builds and runs.
 
 ## How a round works
-1. Every user gets an *allowance* of credit: the capacity that's guaranteed to nobody, divided by the
-   number of users and rounded up.
-2. Every user gets the lesser of their demand and their guarantee.
-3. The rest is lent a unit at a time, for one credit each, to whoever wants more and has the most
+1. If a memory is set, credit *fades* from the richer users to the poorer.
+2. Every user gets an *allowance* of credit: the capacity that's guaranteed to nobody, divided by
+   the number of users and rounded up.
+3. Every user gets the lesser of their demand and their guarantee.
+4. The rest is lent a unit at a time, for one credit each, to whoever wants more and has the most
    credit. Nobody goes into debt.
-4. That credit goes to the poorest user who still has unused guarantee to lend. Once all of that has
+5. That credit goes to the poorest user who still has unused guarantee to lend. Once all of that has
    been lent, units come from the unguaranteed capacity, and the credit goes to nobody.
-5. Any credit above `max_credit` (10^28) is *forfeited*.
+6. If leftovers are given away, whatever is still idle goes *free* to those who want more.
+7. Any credit above `max_credit` (10^28) is *forfeited*.
 
-Ties go to the user who was added first. A user's `Share` has their allocation (`units`), their new
-balance (`credit`) and what changed it (`allowance`, `earned`, `spent` and `forfeited`). For
-comparison, `afresh` is what they'd get with no memory: step 2, and then an equal split among those
-who want more.
+Ties go to the user who was added first. A user's `Share` has their allocation (`units`), how much
+of it was `free`, their new balance (`credit`) and what changed it (`fading`, `allowance`, `earned`,
+`spent` and `forfeited`). For comparison, `afresh` is what they'd get if there were no credit: step
+3, and then an equal split among those who want more.
 
 **Give users some opening credit.** It's how much they can borrow before they've earned any. If all
-the capacity is guaranteed and nobody has credit, nobody can ever borrow. The busy users can also run
+the capacity is guaranteed and nobody has credit, nobody can ever pay. The busy users can also run
 out for good, if the lenders never spend their credit or leave with it. To prevent that, leave some
-capacity unguaranteed, so that there's an allowance.
+capacity unguaranteed, so that there's an allowance, or use the settings below.
+
+## Keeping a long-running pool busy and fair
+Over time, credit piles up with those who don't use it. They can come back and hold the others to
+their guarantees, and until then capacity sits idle because the busy users can't pay. Two
+independent settings stop this. Both are off by default.
+
+**Memory** is a number of rounds, from 1 up. At the start of every round, even if nobody asks for
+anything, each user gives up their balance divided by the memory, rounded down. All of that is
+shared equally among all the users. The odd credits go one each to those who had the most before
+fading. A share's `fading` is the net gain, and is negative for a loss.
+
+**Giving leftovers away** splits the capacity that nobody can pay for equally among those who still
+want more, up to their demands. These units cost nothing, and earn lenders nothing.
+
+### Choosing a memory
+Ask for how long lending should still count, and make the memory at least that long. If rounds are
+days and a team saves up for a monthly burst, try 30 to 100. A large lead in credit halves in about
+0.7 times the memory. However long a user stays away, their lead over the average balance levels
+off, at no more than about the memory times their allowance and earnings in a round. the memory
+times what they gain in a round.
+
+- **A short memory also forgets honest lending.** Fading can't tell someone who's saving for next
+  week from someone who has gone. A memory of 1 levels the balances before every round.
+- **A balance smaller than the memory gives up nothing.** One that's a little larger may get it all
+  back as an odd credit. So a memory that's long compared with the balances does little or nothing,
+  as 1000 does below. If your amounts are that small, count in finer units, such as millicores.
+
+Try a few on a case like your own:
+
+```stet
+import local/fairshares { Memory, Pool }
+
+// Bob is away for 365 rounds, and then wants everything. For how long does Ann get no extra?
+fn rounds_held_back(memory: Memory?) -> Int {
+  var pool = Pool.new(10)
+  pool.set_memory(memory)
+  pool.set_gives_leftovers(true)
+  for name in ["ann", "bob"] { pool.add_user(name, guarantee: 2, credit: 0) }
+  for _ in 0..365 { _ = pool.run_round(Map.of_pairs([("ann", 10)])) }
+
+  var rounds = 0
+  while pool.run_round(Map.of_pairs([("ann", 10), ("bob", 10)]))["ann"].units == 2 { rounds += 1 }
+  rounds
+}
+
+fn main() {
+  Console.print("no memory: {rounds_held_back(none)} rounds")
+  for memory in [1000, 100, 30, 7, 1] {
+    Console.print("memory {memory}: {rounds_held_back(memory)} rounds")
+  }
+}
+```
+```text
+no memory: 304 rounds
+memory 1000: 304 rounds
+memory 100: 93 rounds
+memory 30: 32 rounds
+memory 7: 7 rounds
+memory 1: 0 rounds
+```
+In this folder, `stet run demo/memory.stet` runs it.
 
 ## Calls
 | Call | What it does |
@@ -53,65 +116,84 @@ capacity unguaranteed, so that there's an allowance.
 | `Pool.new(capacity)` | Makes a pool with no users. |
 | `pool.add_user(name, guarantee, credit)` | Adds a user, with that opening credit. |
 | `pool.run_round(demands)` | Returns a `Share` for each user. Anyone who's left out of `demands` wants nothing. |
-| `pool.accounts` | Has each user's guarantee and credit, and the `totals` of their shares so far. Compare `totals.units` with `totals.afresh` to see what memory has changed. |
-| `pool.average_credit()` | Gives the mean balance, as a guide to a latecomer's opening credit, since balances tend to grow. A long-idle user raises it, so it can put the latecomer far ahead of the busy users. |
+| `pool.accounts` | Has each user's guarantee and credit, and the `totals` of their shares so far. Compare `totals.units` with `totals.afresh` to see what credit has changed. |
+| `pool.average_credit()` | Gives the mean balance, as a guide to a latecomer's opening credit, since balances tend to grow. A long-idle user raises it, so it can put the latecomer far ahead of the busy users. With a memory, fading evens out a poor choice. |
 | `pool.remove_user(name)` | Removes a user, and returns their account. |
 | `pool.set_guarantee(name, units)`, `pool.set_capacity(units)` | Changes one for later rounds. |
-| `divide(capacity, requests)` | Runs a round with no pool, on a list of `Request { guarantee, credit, demand }`, if you'd rather store the credits yourself. |
+| `pool.set_memory(rounds)` | Sets the memory for later rounds, or turns it off if given `none`. |
+| `pool.set_gives_leftovers(is_on)` | Turns giving leftovers away on or off for later rounds. |
+| `pool.settings` | Has the present `memory` and `gives_leftovers`. |
+| `divide(capacity, requests, settings)` | Runs a round with no pool, on a list of `Request { guarantee, credit, demand }`, if you'd rather store the credits yourself. Pass settings such as `Settings { memory: 30, gives_leftovers: true }`, or leave them out. |
 
-A pool lives in memory. To carry on after a restart, save each user's guarantee and credit, and add
-them again in the same order. Their totals then start from zero.
+A pool lives in memory. To carry on after a restart, save its settings and each user's guarantee and
+credit. Restore the settings, and add the users in the same order. Their totals then start from
+zero.
 
-A call fails with `:overcommitted` if the guarantees would exceed the capacity, or with `:name_taken`
-or `:unknown_user`. `Units` is an Int and `Credit` an i128, and passing a negative one panics, so
-check numbers from outside with `Units.of(n)` and `Credit.of(n)`.
+A call fails with `:overcommitted` if the guarantees would exceed the capacity, or with
+`:name_taken` or `:unknown_user`. `Units` is an Int and `Credit` an i128, and passing a negative one
+panics, so check numbers from outside with `Units.of(n)` and `Credit.of(n)`. A memory of zero or
+less panics too, so check it with `Memory.of(n) else …`. Don't leave out the `else`, since
+`Memory.of` gives `none` for a bad number, and passing that on would turn the memory off.
 
 A round's time grows with the number of users, and only with the logarithm of the amounts. A million
-users with amounts in the trillions took about 1.3 s a round. Each removal visits every user, which
-took about 25 ms in a pool of a million, so removing thousands of them takes minutes.
+users with amounts in the trillions took about 0.4 s a round, and about 0.7 s with both settings on
+and credits up to 10^28. Each removal visits every user, which took about 25 ms in a pool of a
+million, so removing thousands of them takes minutes.
 
 ## What's proved
-For every round whose guarantees fit the capacity (rules.stet and laws.stet have the exact wording):
+For every round whose guarantees fit the capacity, under any settings (rules.stet and laws.stet have
+the exact wording):
 - Everyone gets at least the lesser of their demand and their guarantee, and no more than their
   demand. The allocations add up to no more than the capacity.
-- Capacity is idle only if everyone is either satisfied or out of credit.
-- Each new balance is the old one, plus the allowance and earnings, less one credit for each unit above
-  the guarantee. It's never negative, and only what would take it over `max_credit` is forfeited.
+- Capacity is idle only if everyone is either satisfied or out of credit. With leftovers given away,
+  it's idle only if everyone is satisfied.
+- Each new balance is the old one, plus fading, the allowance and earnings, less one credit for each
+  unit above the guarantee that wasn't free. It's never negative, and only what would take it over
+  `max_credit` is forfeited.
 - Nobody earns more than they left unused, and lenders together earn all that was spent, up to what
   they left unused.
-- The users' credit as a whole shrinks by no more than what's forfeited. The credit of anyone who asks
-  for no more than their guarantee never shrinks.
+- The users' credit as a whole shrinks by no more than what's forfeited. The credit of anyone who
+  asks for no more than their guarantee can shrink only by fading.
 - The richest borrowers are served first, and the poorest lenders are rewarded first.
-- `afresh` meets the guarantees, and splits the rest as equally as the demands allow.
+- Credit fades exactly as described above, and not at all without a memory.
+- Fading neither makes nor destroys credit, and never puts anyone ahead of someone who had more. No
+  balance fades to above the highest or below the lowest that there was.
+- Units are free only if leftovers are given away, and nobody who wants them can pay. They're split
+  as equally as the demands allow.
+- Giving leftovers away adds each user's free units to their allocation, and changes nothing else in
+  anyone's share.
+- `afresh` meets the guarantees, and splits the rest as equally as the demands allow. Neither
+  setting affects it.
 - Each of those ties goes to the earlier request.
 
 `divide` refuses every other round as `:overcommitted`. It never panics or hangs.
 
 For a pool:
-- A round gives each user the share that `divide` does for the stored accounts, and records it. The
-  guarantee, the limits, the rule on idle capacity and the new balance are also proved of the share
-  that's found under each user's name.
-- A user's credit always equals their opening credit, plus all allowances and earnings, less all that
-  they've spent or forfeited. The guarantees never exceed the capacity.
+- A round gives each user the share that `divide` does for the stored accounts and settings, and
+  records it. The guarantee, the limits, the rules on idle capacity and the new balance are also
+  proved of the share that's found under each user's name.
+- A user's credit always equals their opening credit, plus all fading, allowances and earnings, less
+  all that they've spent or forfeited. The guarantees never exceed the capacity.
 - A call is refused exactly for the reasons above. It then gives the failure for that reason, with
   the name that was at fault, and changes nothing. So only an unknown name can stop a round.
 - Adding, removing or changing one user leaves the others' accounts alone.
+- Both settings start off. Only a setting's own call changes it, and that call changes nothing else.
 - No call changes the order of the users who stay, and a newcomer goes last.
-- No call hangs, and none panics unless one of a user's `totals` overflows its i128. That's checked at
-  run time, and would take more than 2^64 rounds.
+- No call hangs, and none panics unless one of a user's `totals` overflows its i128. That's checked
+  at run time, and we reckon that it would take more than 10^19 rounds.
 - `average_credit` is the mean of the balances, rounded down.
 
 Where the proofs stop:
 - They assume that memory doesn't run out, and say that a call ends but not how soon.
-- They take arguments to be in range. A negative amount, or a credit over `max_credit`, is checked at
-  run time, and panics in the caller.
+- They take arguments to be in range. A negative amount, a credit over `max_credit` or a memory
+  below 1 is checked at run time, and panics in the caller.
 - They hold for whatever `max_credit` is. That it's 10^28 is only tested.
 - If you call `divide` yourself, storing the credits and keeping the order are up to you.
 
-These are only tested: the wording of each failure's message, the example above, carrying on after a
-restart, the warnings about opening credit, and that a round of a million users with huge amounts
-finishes.
+These are only tested: the wording of each failure's message, the examples above, carrying on after
+a restart, the warnings about opening credit, the advice on choosing a memory, and that a round of a
+million users with huge amounts finishes, with both settings off and with both on.
 
 The tests also compare `divide` and pools with a model that lends one unit at a time. Their drawn
-pools have up to eight users, reach the limit on credit, and go on after refused calls. That model
-can't lend a huge capacity, so there a pool is compared with `divide`.
+pools have up to eight users, reach the limit on credit, change their settings, and go on after
+refused calls. That model can't lend a huge capacity, so there a pool is compared with `divide`.

@@ -120,7 +120,8 @@ pub fn Pool.set_capacity(edit self, capacity: Units) fails Problem {
   @capacity = capacity
 }
 
-// With a memory, credit fades at the start of every round. Passing none turns that off.
+// With a memory, credit fades at the start of every round. Passing none turns that off, so
+// handle a number that Memory.of refuses before you call this.
 pub fn Pool.set_memory(edit self, memory: Memory?) {
   claim never panics
   claim terminates

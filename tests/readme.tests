@@ -24,10 +24,14 @@ test "a pool that's rebuilt from guarantees and credit divides as if it had neve
   rounds: List<[Small; 4]>,
 ) {
   var pool = Pool.new(11)
+  pool.set_memory(each(none, 3))
+  pool.set_gives_leftovers(each(false, true))
   for guarantee, name in ["d", "a", "c", "b"] { pool.add_user(name, guarantee, 2) }
 
   for wanted in rounds {
     var restarted = Pool.new(pool.capacity), demands = Map<Text, Units>()
+    restarted.set_memory(pool.settings.memory)
+    restarted.set_gives_leftovers(pool.settings.gives_leftovers)
     for name, account in pool.accounts {
       restarted.add_user(name, account.guarantee, account.credit)
       demands[name] = wanted[demands.size]
@@ -78,4 +82,36 @@ test "an idle user raises the average credit, which puts a latecomer ahead of th
     shares = pool.run_round(Map.of_pairs([("ann", 12), ("bob", 12), ("late", 12)]))
     expect shares.map((_, share) => Int(share.units)) == [2, 2, 0, 8]
   }
+}
+
+test "with small balances, all that's given up can go straight back to the richest" {
+  var pool = Pool.new(0)
+  pool.set_memory(10)
+  pool.add_user("poor", guarantee: 0, credit: 0)
+  for user in 0..9 { pool.add_user("user {user}", guarantee: 0, credit: 19) }
+  expect pool.run_round(Map()).all((_, share) => share.fading == 0)
+}
+
+test "a large lead halves in about 0.7 times the memory" {
+  var pool = Pool.new(0)
+  pool.set_memory(100)
+  pool.add_user("ann", guarantee: 0, credit: 1_000_000)
+  pool.add_user("late", guarantee: 0, credit: 0)
+  var rounds = 0
+  while pool.accounts["ann"].credit - pool.accounts["late"].credit > 500_000 {
+    _ = pool.run_round(Map())
+    rounds += 1
+  }
+
+  expect rounds == 69
+}
+
+test "an absent user's lead over the average levels off at the memory times their gain in a round" {
+  var pool = Pool.new(10)
+  pool.set_memory(30)
+  for name in ["ann", "bob"] { pool.add_user(name, guarantee: 2, credit: 0) }
+  for _ in 0..each(1000, 3000) { _ = pool.run_round(Map.of_pairs([("ann", 10)])) }
+
+  bob = pool.run_round(Map.of_pairs([("ann", 10)]))["bob"]
+  expect pool.average_credit() == bob.credit - 30 * (bob.allowance + bob.earned)
 }
