@@ -63,11 +63,10 @@ fading. A share's `fading` is the net gain, and is negative for a loss.
 want more, up to their demands. These units cost nothing, and earn lenders nothing.
 
 ### Choosing a memory
-Ask for how long lending should still count, and make the memory at least that long. If rounds are
+Decide how long lending should still count, and make the memory at least that long. If rounds are
 days and a team saves up for a monthly burst, try 30 to 100. A large lead in credit halves in about
 0.7 times the memory. However long a user stays away, their lead over the average balance levels
-off, at no more than about the memory times their allowance and earnings in a round. the memory
-times what they gain in a round.
+off, at no more than about the memory times their allowance and earnings in a round.
 
 - **A short memory also forgets honest lending.** Fading can't tell someone who's saving for next
   week from someone who has gone. A memory of 1 levels the balances before every round.
@@ -125,7 +124,7 @@ In this folder, `stet run demo/memory.stet` runs it.
 | `pool.settings` | Has the present `memory` and `gives_leftovers`. |
 | `divide(capacity, requests, settings)` | Runs a round with no pool, on a list of `Request { guarantee, credit, demand }`, if you'd rather store the credits yourself. Pass settings such as `Settings { memory: 30, gives_leftovers: true }`, or leave them out. |
 
-A pool lives in memory. To carry on after a restart, save its settings and each user's guarantee and
+A pool lives in RAM. To carry on after a restart, save its settings and each user's guarantee and
 credit. Restore the settings, and add the users in the same order. Their totals then start from
 zero.
 
@@ -184,7 +183,7 @@ For a pool:
 - `average_credit` is the mean of the balances, rounded down.
 
 Where the proofs stop:
-- They assume that memory doesn't run out, and say that a call ends but not how soon.
+- They assume that RAM doesn't run out, and say that a call ends but not how soon.
 - They take arguments to be in range. A negative amount, a credit over `max_credit` or a memory
   below 1 is checked at run time, and panics in the caller.
 - They hold for whatever `max_credit` is. That it's 10^28 is only tested.
