@@ -1,10 +1,16 @@
 # Notes
 
 ## Open questions
-None.
+- **Should a ceiling below a user's guarantee cut into the guarantee?** SPEC.md says that everyone
+  always gets the lesser of their demand and their guarantee. The ticket on ceilings says that nobody
+  ever gets more than their ceiling, and doesn't mention guarantees. With a guarantee of 4, a ceiling
+  of 1 and a demand of 9, only one can hold. For now the guarantee wins, so that user gets 4, and it
+  takes a lower guarantee to hold them to less. The other choices are to give them 1, or to refuse
+  any call that would put a ceiling below a guarantee.
 
 ## Rules that must always hold
-These hold under any settings.
+These hold under any settings. A user who reaches their ceiling counts as having all that they asked
+for.
 
 1. I always get the lesser of my demand and my guarantee, whatever anyone's credit is.
 2. I never get more than I asked for, and together we never get more than the capacity.
@@ -22,6 +28,10 @@ These hold under any settings.
     No balance fades to above the highest or below the lowest that there was.
 11. Free units change nobody's credit, and take nothing from anyone's allocation.
 12. Neither setting affects `afresh`, and changing a setting changes no account.
+13. I never get more than my ceiling in a round, free units included, and nor would I `afresh`. The
+    one exception is rule 1: if my guarantee is above my ceiling, I never get more than my guarantee.
+14. A ceiling that my demand doesn't exceed changes nobody's share.
+15. Setting, changing or taking away a ceiling changes nobody's credit or totals.
 
 ## Other rules
 - Priority is decided unit by unit, so two borrowers take turns once their credit is level.
@@ -32,7 +42,8 @@ These hold under any settings.
 - Rounding the allowance up makes credit grow even if all the capacity is used: with 100 users and
   10 units, each gains 0.9 a round. Fading doesn't stop that, since it only moves credit.
 - Adding a user again after removing them opens a new account, last in order.
-- Changing a guarantee or the capacity leaves all credit as it was.
+- Changing a guarantee or the capacity leaves all credit and ceilings as they were.
+- A ceiling may be zero, or more than the capacity.
 - If a call has two things wrong with it, a taken or unknown name is reported before
   `:overcommitted`. A round reports the first unknown name in its demands, even if that name wants
   nothing.
