@@ -1,8 +1,14 @@
-// A pool remembers its users' guarantees and credit from one round to the next.
+// A pool remembers its users' guarantees, ceilings and credit from one round to the next.
 
 part of fairshares
 
-pub data Account { guarantee: Units, credit: Credit, opening_credit: Credit, totals: Totals }
+pub data Account {
+  guarantee: Units,
+  credit: Credit,
+  opening_credit: Credit,
+  totals: Totals,
+  ceiling: Units? = none,  // The most units in one round, though it never cuts into the guarantee.
+}
 
 // The sums of a user's shares, over all the rounds since they were added.
 pub data Totals {
@@ -110,6 +116,14 @@ pub fn Pool.set_guarantee(edit self, name: Str, guarantee: Units) fails Problem 
   @guaranteed = others + guarantee
 }
 
+// Limits the units that a user gets in each later round, free ones included. Guarantees are always
+// met, so a ceiling that's below the user's guarantee holds them to the guarantee. Passing none
+// takes the ceiling away, so handle a number that Units.of refuses before you call this.
+pub fn Pool.set_ceiling(edit self, name: Str, ceiling: Units?) fails Problem {
+  edit account = @accounts.get(name) else fail :unknown_user(name)
+  account.ceiling = ceiling
+}
+
 pub fn Pool.set_capacity(edit self, capacity: Units) fails Problem {
   claim never panics
   claim terminates
@@ -207,7 +221,7 @@ pub fn Pool.run_round(edit self, demands: Map<Text, Units>) -> Map<Text, Share> 
   requests = @accounts.map((name, account) => Request {
     guarantee: account.guarantee,
     credit: account.credit,
-    demand: demands.get(name) else 0,
+    demand: account.cap(demands.get(name) else 0),
   })
 
   prove requests == asked
@@ -233,6 +247,12 @@ pub fn Pool.run_round(edit self, demands: Map<Text, Units>) -> Map<Text, Share> 
   }
 
   by_name
+}
+
+// A round sees only this much of a demand, so the rest is never lent, given away or paid for.
+fn Account.cap(self, demand: Units) -> Units {
+  ceiling = @ceiling else return demand
+  min(demand, max(ceiling, @guarantee))
 }
 
 fn Account.record(edit self, share: Share) {

@@ -35,6 +35,7 @@ type Step =
   | add(Name, Amount, Amount)
   | remove(Name)
   | guarantee(Name, Amount)
+  | ceiling(Name, Amount?)
   | capacity(Amount)
   | memory(Amount)  // Zero turns it off.
   | gives_leftovers(Bool)
@@ -81,6 +82,16 @@ fn set_guarantee(edit pool: Pool, edit plain: Plain, name: Str, guarantee: Units
   }
 }
 
+fn set_ceiling(edit pool: Pool, edit plain: Plain, name: Str, ceiling: Units?) {
+  at = plain.find(name) else {
+    expect pool.set_ceiling(name, ceiling) fails :unknown_user(name)
+    return
+  }
+
+  pool.set_ceiling(name, ceiling)
+  plain.members[at].account.ceiling = ceiling
+}
+
 fn set_capacity(edit pool: Pool, edit plain: Plain, capacity: Units) {
   if capacity < plain.guaranteed() {
     expect pool.set_capacity(capacity) fails :overcommitted
@@ -101,6 +112,15 @@ fn Plain.demands(self, wanted: [Amount], scale: Scale) -> Map<Text, Units> {
   demands
 }
 
+// A member who has reached their ceiling, and has their guarantee, counts as having all that they
+// asked for.
+fn Member.satisfied_by(self, demand: Units) -> Units {
+  match @account.ceiling {
+    some(ceiling) if ceiling < demand => max(ceiling, min(demand, @account.guarantee))
+    else => demand
+  }
+}
+
 fn run_round(edit pool: Pool, edit plain: Plain, demands: Map<Text, Units>) {
   if demands.keys().first_where(name => plain.find(name) is none) is some(stranger) {
     expect pool.run_round(demands) fails :unknown_user(stranger)
@@ -110,7 +130,7 @@ fn run_round(edit pool: Pool, edit plain: Plain, demands: Map<Text, Units>) {
   requests = plain.members.map(member => Request {
     guarantee: member.account.guarantee,
     credit: member.account.credit,
-    demand: demands.get(member.name) else 0,
+    demand: member.satisfied_by(demands.get(member.name) else 0),
   })
 
   // The model lends one unit at a time, so with a huge capacity, the proved `divide` stands in.
@@ -163,6 +183,9 @@ fn compare(scale: Scale, founders: Founders, steps: [Step]) {
       }
       :remove(name) => remove(edit pool, edit plain, name.name)
       :guarantee(name, units) => set_guarantee(edit pool, edit plain, name.name, units.units(scale))
+      :ceiling(name, ceiling) => {
+        set_ceiling(edit pool, edit plain, name.name, ceiling.map(amount => amount.units(scale)))
+      }
       :capacity(units) => set_capacity(edit pool, edit plain, units.units(scale))
       :memory(rounds) => {
         memory = Memory.of(rounds.units(scale))
@@ -185,7 +208,7 @@ fn compare(scale: Scale, founders: Founders, steps: [Step]) {
   }
 }
 
-test "a pool matches the model while its users, guarantees and capacity change" (
+test "a pool matches the model while its users, guarantees, ceilings and capacity change" (
   founders: Founders,
   steps: List<Step>,
 ) {
