@@ -9,6 +9,7 @@ fn main() {
   var rng = random.new(1)
   run_with_no_settings(edit rng)
   run_with_both_settings(edit rng)
+  run_with_ceilings(edit rng)
 }
 
 fn run_with_no_settings(edit rng: random.Rng) {
@@ -41,6 +42,20 @@ fn run_with_both_settings(edit rng: random.Rng) {
   }
 }
 
+// The ceilings add up to less than the capacity, so leftovers take everyone as far as they may go.
+fn run_with_ceilings(edit rng: random.Rng) {
+  var pool = Pool.new(3 * guarantee * users)
+  for user in 0..users {
+    pool.add_user("user {user}", guarantee, rng.below(guarantee))
+    pool.set_ceiling("user {user}", rng.below(5 * guarantee))
+  }
+
+  pool.set_gives_leftovers(true)
+  pool.set_memory(100)
+  shares = run_checked_round(edit pool, edit rng)
+  if shares.any(share => share.afresh != share.units) { panic("afresh missed a ceiling") }
+}
+
 fn run_checked_round(edit pool: Pool, edit rng: random.Rng) -> List<Share> {
   var demands = Map<Text, Units>()
   for name, _ in pool.accounts { demands[name] = rng.below(10 * guarantee) }
@@ -52,7 +67,11 @@ fn run_checked_round(edit pool: Pool, edit rng: random.Rng) -> List<Share> {
   idle = pool.capacity - shares.values().sum(share => Int(share.units))
   if idle < 0 { panic("more than the capacity was handed out") }
   for name, share in shares {
-    demand = demands[name]
+    var demand = demands[name]
+    if pool.accounts[name].ceiling is some(ceiling) {
+      demand = min(demand, max(ceiling, guarantee))
+    }
+
     may_have_more = share.credit > 0 or pool.settings.gives_leftovers
     if not (min(demand, guarantee) <= share.units <= demand) { panic("a share is out of bounds") }
     if idle > 0 and share.units < demand and may_have_more { panic("capacity was wasted") }
