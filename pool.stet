@@ -56,7 +56,8 @@ pub fn Pool.add_user(edit self, name: Str, guarantee: Units, credit: Credit) fai
 
   claim if fails { identical(self, old self) }
   claim if succeeds {
-    @accounts.get(name) == Account { guarantee, credit, opening_credit: credit, totals: Totals {} }
+    @accounts.get(name)
+      == Account { guarantee, credit, opening_credit: credit, totals: Totals {}, ceiling: none }
   }
 
   claim @capacity == old @capacity and @settings == old @settings
@@ -120,6 +121,18 @@ pub fn Pool.set_guarantee(edit self, name: Str, guarantee: Units) fails Problem 
 // met, so a ceiling that's below the user's guarantee holds them to the guarantee. Passing none
 // takes the ceiling away, so handle a number that Units.of refuses before you call this.
 pub fn Pool.set_ceiling(edit self, name: Str, ceiling: Units?) fails Problem {
+  claim never panics
+  claim terminates
+  claim if (old @accounts).get(name) is some(was) {
+    succeeds and @accounts.get(name) == Account { ..was, ceiling }
+  } else {
+    fails :unknown_user(name) and identical(self, old self)
+  }
+
+  claim @capacity == old @capacity and @settings == old @settings
+  claim leaves_others_alone(old self, self, name)
+  claim @accounts.keys() == (old @accounts).keys()
+
   edit account = @accounts.get(name) else fail :unknown_user(name)
   account.ceiling = ceiling
 }
@@ -181,11 +194,7 @@ pub fn Pool.average_credit(self) -> Credit? {
 // `demands` wants nothing this round.
 pub fn Pool.run_round(edit self, demands: Map<Text, Units>) -> Map<Text, Share> fails Problem {
   spec before = old @accounts
-  spec asked = before.entry_list().map(user => Request {
-    guarantee: user.value.guarantee,
-    credit: user.value.credit,
-    demand: demands.get(user.key) else 0,
-  })
+  spec asked = requests_of(old self, demands)
 
   claim never panics except [add_to_total]
   claim terminates
@@ -214,6 +223,8 @@ pub fn Pool.run_round(edit self, demands: Map<Text, Units>) -> Map<Text, Share> 
     succeeds and keeps_promises(old self, demands, result)
   }
 
+  claim if succeeds { keeps_to_ceilings(old self, result) }
+
   for name, _ in demands {
     if not @accounts.has(name) { fail :unknown_user(name) }
   }
@@ -238,6 +249,10 @@ pub fn Pool.run_round(edit self, demands: Map<Text, Units>) -> Map<Text, Share> 
     invariant by_name.size == at and @accounts.size == before.size
     invariant every i in 0..at {
       by_name.key_at(i) == before.key_at(i) and by_name.value_at(i) == shares[i]
+    }
+
+    invariant every i in 0..at {
+      is_recorded(shares[i], before.value_at(i), @accounts.value_at(i))
     }
 
     invariant every i in at..before.size { @accounts.value_at(i) == before.value_at(i) }
@@ -285,8 +300,22 @@ pub spec fn Account.is_balanced(self) -> Bool {
       - @totals.forfeited
 }
 
+pub spec fn requests_of(pool: Pool, demands: Map<Text, Units>) -> [Request] {
+  pool.accounts.entry_list().map(user => Request {
+    guarantee: user.value.guarantee,
+    credit: user.value.credit,
+    demand: counted_demand(user.value, demands.get(user.key) else 0),
+  })
+}
+
+// What counts as all that a user asked for: no more than their ceiling, unless it's guaranteed.
+pub spec fn counted_demand(account: Account, demand: Units) -> Units {
+  max(min(demand, account.ceiling else demand), min(demand, account.guarantee))
+}
+
 pub spec fn is_recorded(share: Share, before: Account, after: Account) -> Bool {
   after.guarantee == before.guarantee
+    and after.ceiling == before.ceiling
     and after.opening_credit == before.opening_credit
     and after.credit == share.credit
     and after.totals.units == before.totals.units + share.units
@@ -311,11 +340,22 @@ pub spec fn keeps_promises(
     shares.get(name) is some(share)
       and min(demand, account.guarantee) <= share.units <= demand
       and (share.units == demand
+        or (account.ceiling is some(ceiling) and share.units >= ceiling)
         or used == pool.capacity
         or (share.credit == 0 and not pool.settings.gives_leftovers))
       and before_limit(share)
         == account.credit + share.fading + share.allowance + share.earned - share.spent
       and (share.forfeited == 0 or share.credit == max_credit)
+  }
+}
+
+// Only a guarantee can take anyone over their ceiling, with or without credit.
+pub spec fn keeps_to_ceilings(pool: Pool, shares: Map<Text, Share>) -> Bool {
+  every name, account in pool.accounts {
+    if account.ceiling is some(ceiling) {
+      most = max(ceiling, account.guarantee)
+      shares.get(name) is some(share) and share.units <= most and share.afresh <= most
+    }
   }
 }
 
