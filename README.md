@@ -109,30 +109,53 @@ memory 1: 0 rounds
 ```
 In this folder, `stet run demo/memory.stet` runs it.
 
+## Putting a ceiling on one user
+Even with a memory, a user with a lot of credit can take all the spare capacity at once. A *ceiling*
+is the most units that they get in one round, free ones included. Users start with none, even if
+they were removed and added again.
+
+```stet
+pool.set_ceiling("bob", 6)     // The pool remembers it, as pool.accounts["bob"].ceiling.
+pool.set_ceiling("bob", none)  // This takes it away.
+```
+Asking for more isn't an error. A user who reaches their ceiling counts as having all that they
+asked for, and pays nothing for units that they don't get. The rest goes to the others by the usual
+rules. If none of them can take it, it stays idle, even when leftovers are given away. `afresh`
+keeps to the ceilings too, so it still shows only what credit has changed. Ceilings belong to a
+pool, so `divide` has none.
+
+- **A ceiling never cuts into a guarantee.** With a guarantee of 4 and a ceiling of 1, a user still
+  gets up to 4. To hold them to less, lower their guarantee too.
+- **A user with a ceiling spends their lead more slowly.** In the example above, with a memory of
+  100, Bob takes 8 units and leaves Ann 2 for 93 rounds. With a ceiling of 6 he leaves her 4 from the
+  start, but she gets no more than that for 182 rounds.
+
 ## Calls
 | Call | What it does |
 |-|-|
 | `Pool.new(capacity)` | Makes a pool with no users. |
 | `pool.add_user(name, guarantee, credit)` | Adds a user, with that opening credit. |
 | `pool.run_round(demands)` | Returns a `Share` for each user. Anyone who's left out of `demands` wants nothing. |
-| `pool.accounts` | Has each user's guarantee and credit, and the `totals` of their shares so far. Compare `totals.units` with `totals.afresh` to see what credit has changed. |
+| `pool.accounts` | Has each user's guarantee, credit and ceiling, and the `totals` of their shares so far. Compare `totals.units` with `totals.afresh` to see what credit has changed. |
 | `pool.average_credit()` | Gives the mean balance, as a guide to a latecomer's opening credit, since balances tend to grow. A long-idle user raises it, so it can put the latecomer far ahead of the busy users. With a memory, fading evens out a poor choice. |
 | `pool.remove_user(name)` | Removes a user, and returns their account. |
 | `pool.set_guarantee(name, units)`, `pool.set_capacity(units)` | Changes one for later rounds. |
+| `pool.set_ceiling(name, units)` | Sets a user's ceiling for later rounds, or takes it away if given `none`. |
 | `pool.set_memory(rounds)` | Sets the memory for later rounds, or turns it off if given `none`. |
 | `pool.set_gives_leftovers(is_on)` | Turns giving leftovers away on or off for later rounds. |
 | `pool.settings` | Has the present `memory` and `gives_leftovers`. |
 | `divide(capacity, requests, settings)` | Runs a round with no pool, on a list of `Request { guarantee, credit, demand }`, if you'd rather store the credits yourself. Pass settings such as `Settings { memory: 30, gives_leftovers: true }`, or leave them out. |
 
-A pool lives in RAM. To carry on after a restart, save its settings and each user's guarantee and
-credit. Restore the settings, and add the users in the same order. Their totals then start from
-zero.
+A pool lives in RAM. To carry on after a restart, save its settings and each user's guarantee,
+credit and ceiling. Restore the settings, add the users in the same order, and set their ceilings.
+Their totals then start from zero.
 
 A call fails with `:overcommitted` if the guarantees would exceed the capacity, or with
 `:name_taken` or `:unknown_user`. `Units` is an Int and `Credit` an i128, and passing a negative one
 panics, so check numbers from outside with `Units.of(n)` and `Credit.of(n)`. A memory of zero or
 less panics too, so check it with `Memory.of(n) else …`. Don't leave out the `else`, since
-`Memory.of` gives `none` for a bad number, and passing that on would turn the memory off.
+`Memory.of` gives `none` for a bad number, and passing that on would turn the memory off. The same
+goes for a ceiling and `Units.of`, where it would take the ceiling away.
 
 A round's time grows with the number of users, and only with the logarithm of the amounts. A million
 users with amounts in the trillions took about 0.4 s a round, and about 0.7 s with both settings on
@@ -169,13 +192,18 @@ the exact wording):
 
 For a pool:
 - A round gives each user the share that `divide` does for the stored accounts and settings, and
-  records it. The guarantee, the limits, the rules on idle capacity and the new balance are also
-  proved of the share that's found under each user's name.
+  records it. Each demand is first cut to the user's ceiling, but never to below their guarantee.
+  The guarantee, the limits, the rules on idle capacity and the new balance are also proved of the
+  share that's found under each user's name. A user at their ceiling counts as satisfied.
+- Under any settings, nobody's `units` or `afresh` is more than their ceiling, or than their
+  guarantee if that's higher.
+- A ceiling that the user's demand doesn't exceed changes nobody's share (proved.stet).
 - A user's credit always equals their opening credit, plus all fading, allowances and earnings, less
   all that they've spent or forfeited. The guarantees never exceed the capacity.
 - A call is refused exactly for the reasons above. It then gives the failure for that reason, with
   the name that was at fault, and changes nothing. So only an unknown name can stop a round.
 - Adding, removing or changing one user leaves the others' accounts alone.
+- A user starts with no ceiling. Only `set_ceiling` changes one, and it changes nothing else.
 - Both settings start off. Only a setting's own call changes it, and that call changes nothing else.
 - No call changes the order of the users who stay, and a newcomer goes last.
 - No call hangs, and none panics unless one of a user's `totals` overflows its i128. That's checked
@@ -190,9 +218,11 @@ Where the proofs stop:
 - If you call `divide` yourself, storing the credits and keeping the order are up to you.
 
 These are only tested: the wording of each failure's message, the examples above, carrying on after
-a restart, the warnings about opening credit, the advice on choosing a memory, and that a round of a
-million users with huge amounts finishes, with both settings off and with both on.
+a restart, the warnings about opening credit, the advice on choosing a memory, how long a lead lasts
+under a ceiling, and that a round of a million users with huge amounts finishes, with both settings
+off, with both on, and with ceilings.
 
 The tests also compare `divide` and pools with a model that lends one unit at a time. Their drawn
-pools have up to eight users, reach the limit on credit, change their settings, and go on after
-refused calls. That model can't lend a huge capacity, so there a pool is compared with `divide`.
+pools have up to eight users, reach the limit on credit, change their settings and ceilings, and go
+on after refused calls. That model can't lend a huge capacity, so there a pool is compared with
+`divide`.

@@ -27,6 +27,7 @@ test "a pool that's rebuilt from guarantees and credit divides as if it had neve
   pool.set_memory(each(none, 3))
   pool.set_gives_leftovers(each(false, true))
   for guarantee, name in ["d", "a", "c", "b"] { pool.add_user(name, guarantee, 2) }
+  pool.set_ceiling("a", each(none, 3))
 
   for wanted in rounds {
     var restarted = Pool.new(pool.capacity), demands = Map<Text, Units>()
@@ -34,6 +35,7 @@ test "a pool that's rebuilt from guarantees and credit divides as if it had neve
     restarted.set_gives_leftovers(pool.settings.gives_leftovers)
     for name, account in pool.accounts {
       restarted.add_user(name, account.guarantee, account.credit)
+      restarted.set_ceiling(name, account.ceiling)
       demands[name] = wanted[demands.size]
     }
 
@@ -114,4 +116,21 @@ test "an absent user's lead over the average levels off at the memory times thei
 
   bob = pool.run_round(Map.of_pairs([("ann", 10)]))["bob"]
   expect pool.average_credit() == bob.credit - 30 * (bob.allowance + bob.earned)
+}
+
+test "a ceiling leaves the other user more from the start, but the lead lasts longer" {
+  (ceiling, units, rounds) = each((Units.of(6), 4, 182), (none, 2, 93))
+  var pool = Pool.new(10)
+  pool.set_memory(100)
+  pool.set_gives_leftovers(true)
+  for name in ["ann", "bob"] { pool.add_user(name, guarantee: 2, credit: 0) }
+  for _ in 0..365 { _ = pool.run_round(Map.of_pairs([("ann", 10)])) }
+
+  pool.set_ceiling("bob", ceiling)
+  demands = Map<Text, Units>.of_pairs([("ann", 10), ("bob", 10)])
+  for _ in 0..rounds {
+    expect pool.run_round(demands).map((_, share) => Int(share.units)) == [units, 10 - units]
+  }
+
+  expect pool.run_round(demands)["ann"].units > units
 }
