@@ -2,11 +2,11 @@
 
 ## Open questions
 - **Should a ceiling below a user's guarantee cut into the guarantee?** SPEC.md says that everyone
-  always gets the lesser of their demand and their guarantee. The ticket on ceilings says that nobody
-  ever gets more than their ceiling, and doesn't mention guarantees. With a guarantee of 4, a ceiling
-  of 1 and a demand of 9, only one can hold. For now the guarantee wins, so that user gets 4, and it
-  takes a lower guarantee to hold them to less. The other choices are to give them 1, or to refuse
-  any call that would put a ceiling below a guarantee.
+  always gets the lesser of their demand and their guarantee. The ticket on ceilings says that
+  nobody ever gets more than their ceiling, and doesn't mention guarantees. With a guarantee of 4, a
+  ceiling of 1 and a demand of 9, only one can hold. For now the guarantee wins, so that user gets
+  4, and it takes a lower guarantee to hold them to less. The other choices are to give them 1, or
+  to refuse any call that would put a ceiling below a guarantee.
 
 ## Rules that must always hold
 These hold under any settings. A user who reaches their ceiling counts as having all that they asked
@@ -29,7 +29,8 @@ for.
 11. Free units change nobody's credit, and take nothing from anyone's allocation.
 12. Neither setting affects `afresh`, and changing a setting changes no account.
 13. I never get more than my ceiling in a round, free units included, and nor would I `afresh`. The
-    one exception is rule 1: if my guarantee is above my ceiling, I never get more than my guarantee.
+    one exception is rule 1: if my guarantee is above my ceiling, I never get more than my
+    guarantee.
 14. A ceiling that my demand doesn't exceed changes nobody's share.
 15. Setting, changing or taking away a ceiling changes nobody's credit or totals.
 

@@ -127,8 +127,8 @@ pool, so `divide` has none.
 - **A ceiling never cuts into a guarantee.** With a guarantee of 4 and a ceiling of 1, a user still
   gets up to 4. To hold them to less, lower their guarantee too.
 - **A user with a ceiling spends their lead more slowly.** In the example above, with a memory of
-  100, Bob takes 8 units and leaves Ann 2 for 93 rounds. With a ceiling of 6 he leaves her 4 from the
-  start, but she gets no more than that for 182 rounds.
+  100, Bob takes 8 units and leaves Ann 2 for 93 rounds. With a ceiling of 6 he leaves her 4 from
+  the start, but she gets no more than that for 182 rounds.
 
 ## Calls
 | Call | What it does |
