@@ -172,11 +172,12 @@ the exact wording):
 - Each new balance is the old one, plus fading, the allowance and earnings, less one credit for each
   unit above the guarantee that wasn't free. It's never negative, and only what would take it over
   `max_credit` is forfeited.
-- Nobody earns more than they left unused, and lenders together earn all that was spent, up to what
-  they left unused.
+- A lender earns at most one credit for each unit of their guarantee that they left unused. Up to
+  that limit, all the credit that's spent goes to lenders.
 - The users' credit as a whole shrinks by no more than what's forfeited. The credit of anyone who
   asks for no more than their guarantee can shrink only by fading.
-- The richest borrowers are served first, and the poorest lenders are rewarded first.
+- Each unit that's paid for goes to the richest borrower at that moment, and each credit that's
+  earned goes to the poorest lender who still has a unit to lend.
 - Credit fades exactly as described above, and not at all without a memory.
 - Fading neither makes nor destroys credit, and never puts anyone ahead of someone who had more. No
   balance fades to above the highest or below the lowest that there was.
@@ -186,34 +187,37 @@ the exact wording):
   anyone's share.
 - `afresh` meets the guarantees, and splits the rest as equally as the demands allow. Neither
   setting affects it.
-- Each of those ties goes to the earlier request.
+- When users tie for a unit or a credit, it goes to the one whose request comes first.
 
-`divide` refuses every other round as `:overcommitted`. It never panics or hangs.
+If the guarantees don't fit, `divide` fails with `:overcommitted`. It never panics or hangs.
 
 For a pool:
-- A round gives each user the share that `divide` does for the stored accounts and settings, and
-  records it. Each demand is first cut to the user's ceiling, but never to below their guarantee.
-  The guarantee, the limits, the rules on idle capacity and the new balance are also proved of the
-  share that's found under each user's name. A user at their ceiling counts as satisfied.
-- Under any settings, nobody's `units` or `afresh` is more than their ceiling, or than their
-  guarantee if that's higher.
+- A round follows all the rules above, once each demand has been cut to the user's ceiling (but
+  never to below their guarantee). So capacity can be idle while a user at their ceiling asks for
+  more.
+- Each share is the one that `divide` gives. It's returned under the right name, and recorded in
+  that user's account.
+- Under any settings, nobody's `units` or `afresh` is more than their ceiling, unless their
+  guarantee is above it. Then they can get up to their guarantee, and no more.
 - A ceiling that the user's demand doesn't exceed changes nobody's share (proved.stet).
 - A user's credit always equals their opening credit, plus all fading, allowances and earnings, less
   all that they've spent or forfeited. The guarantees never exceed the capacity.
-- A call is refused exactly for the reasons above. It then gives the failure for that reason, with
-  the name that was at fault, and changes nothing. So only an unknown name can stop a round.
+- A call is refused exactly when a name is taken or unknown, or the guarantees would exceed the
+  capacity. It then gives that reason, with any name that was at fault, and changes nothing. Only an
+  unknown name can get a round refused.
 - Adding, removing or changing one user leaves the others' accounts alone.
 - A user starts with no ceiling. Only `set_ceiling` changes one, and it changes nothing else.
 - Both settings start off. Only a setting's own call changes it, and that call changes nothing else.
 - No call changes the order of the users who stay, and a newcomer goes last.
-- No call hangs, and none panics unless one of a user's `totals` overflows its i128. That's checked
-  at run time, and we reckon that it would take more than 10^19 rounds.
+- No call hangs, and none panics except in adding to a user's `totals`.
 - `average_credit` is the mean of the balances, rounded down.
 
 Where the proofs stop:
 - They assume that RAM doesn't run out, and say that a call ends but not how soon.
 - They take arguments to be in range. A negative amount, a credit over `max_credit` or a memory
   below 1 is checked at run time, and panics in the caller.
+- They don't rule out one of a user's `totals` overflowing its i128. That's checked at run time, and
+  panics. We reckon that it would take more than 10^19 rounds.
 - They hold for whatever `max_credit` is. That it's 10^28 is only tested.
 - If you call `divide` yourself, storing the credits and keeping the order are up to you.
 
