@@ -1,0 +1,56 @@
+// Worked examples of who gets the free units that can't be split equally.
+
+import fairshares { Credit, Pool, Share, Units }
+
+const nothing = Share { units: 0, afresh: 0, allowance: 0, earned: 0, spent: 0, credit: 0 }
+const names: List<Text> = ["ann", "bob", "cat", "dan", "eve", "fay", "gus", "hal"]
+
+fn pool_of(capacity: Units, users: [(Units, Credit)]) -> Pool {
+  var pool = Pool.new(capacity)
+  pool.set_gives_leftovers(true)
+  for at, (guarantee, credit) in users { pool.add_user(names[at], guarantee, credit) }
+  pool
+}
+
+fn round(edit pool: Pool, wanted: [Units]) -> List<Share> {
+  var demands = Map<Text, Units>()
+  for at, demand in wanted { demands[names[at]] = demand }
+  pool.run_round(demands).values()
+}
+
+fn all_free(units: Units, afresh: Units) -> Share {
+  Share { ..nothing, units, free: units, afresh }
+}
+
+test "two users take turns at one free unit, though afresh it's always the first's" {
+  var pool = pool_of(1, [(0, 0), (0, 0), (1, 0)])
+  pool.set_memory(each(none, 100))
+  for _ in 0..500 {
+    expect round(edit pool, [1, 1]) == [all_free(1, afresh: 1), nothing, nothing]
+    expect round(edit pool, [1, 1]) == [all_free(0, afresh: 1), all_free(1, afresh: 0), nothing]
+  }
+
+  expect pool.accounts.map((_, account) => account.totals.units) == [500, 500, 0]
+  expect pool.accounts.map((_, account) => account.totals.free) == [500, 500, 0]
+}
+
+test "six users who have run out of credit share two free units evenly" {
+  var pool = pool_of(8, List<(Units, Credit)>.filled(8, (1, 5)))
+  for _ in 0..1000 { _ = round(edit pool, [2, 2, 2, 2, 2, 2]) }
+  expect pool.accounts.map((_, account) => account.totals.units)
+    == [1334, 1334, 1333, 1333, 1333, 1333, 0, 0]
+}
+
+test "earlier free units decide only the odd ones, and never lift a ceiling" {
+  var pool = pool_of(5, [(0, 0), (0, 0), (0, 0), (5, 0)])
+  expect round(edit pool, [9]) == [all_free(5, afresh: 5), nothing, nothing, nothing]
+  expect round(edit pool, [0, 2]) == [nothing, all_free(2, afresh: 2), nothing, nothing]
+  expect round(edit pool, [9, 9, 9, 0])
+    == [all_free(1, afresh: 2), all_free(2, afresh: 2), all_free(2, afresh: 1), nothing]
+
+  pool.set_ceiling("cat", 1)
+  pool.set_guarantee("dan", 4)
+  pool.set_capacity(4)
+  expect round(edit pool, [9, 9, 9, 0])
+    == [all_free(1, afresh: 2), all_free(2, afresh: 1), all_free(1, afresh: 1), nothing]
+}
