@@ -14,6 +14,7 @@ import ./fading { fade }
 import ./water { Vessel, fill }
 
 pub type Units = amounts.Units
+pub type TotalUnits = amounts.TotalUnits
 pub type Credit = amounts.Credit
 pub type CreditChange = amounts.CreditChange
 pub type Memory = amounts.Memory
@@ -27,7 +28,12 @@ pub data Settings {
 }
 
 // What one user brings to a round.
-pub data Request { guarantee: Units, credit: Credit, demand: Units }
+pub data Request {
+  guarantee: Units,
+  credit: Credit,
+  demand: Units,
+  earlier_free: TotalUnits = 0,  // Free units so far. Those who've had fewest get the odd ones.
+}
 
 // What one user gets from a round.
 pub data Share {

@@ -129,3 +129,37 @@ test "generated rounds near the limit on credit match the model" (
 
   expect divide(capacity, requests, settings) == model.divide(capacity, requests, settings)
 }
+
+test "the odd free units go to the requests that have had the fewest, and then to the first" {
+  settings = Settings { gives_leftovers: true }
+  var requests: List<Request> = [
+    request(0, 0, 9),
+    request(0, 0, 9),
+    request(0, 0, 9),
+    request(4, 0, 0),
+  ]
+  expect units(divide(4, requests, settings)) == [2, 1, 1, 0]
+
+  base: i128 = each(0, max_credit, i128.max_value() - 7)
+  for at, count in [7, 3, 3, 0] { requests[at].earlier_free = base + count }
+  expect units(divide(4, requests, settings)) == [1, 2, 1, 0]
+}
+
+type Few = Int where 0 <= it <= 5
+
+// There's little credit and no allowance, so most of these rounds have leftovers, and many a tie.
+test "generated rounds with earlier free units match the model" (users: List<(Few, Few, Few)>) {
+  base: i128 = each(0, i128.max_value() - 5)
+  settings = Settings { memory: each(none, 3), gives_leftovers: true }
+  busy = users.map(((credit, extra, count)) => Request {
+    guarantee: 0,
+    credit,
+    demand: credit + extra,
+    earlier_free: base + count,
+  })
+
+  for capacity in 0..=busy.sum(user => Int(user.demand)) {
+    requests = busy + [request(capacity, 0, 0)]
+    expect divide(capacity, requests, settings) == model.divide(capacity, requests, settings)
+  }
+}

@@ -54,7 +54,7 @@ pub fn divide(capacity: Int, requests: [Request], settings: Settings = Settings 
   if settings.gives_leftovers {
     for _ in shares.sum(share => Int(share.units))..capacity {
       wanting = users.filter(i => shares[i].units < requests[i].demand)
-      next = wanting.min_by(i => (shares[i].free, i)) else break
+      next = wanting.min_by(i => (shares[i].free, requests[i].earlier_free, i)) else break
       shares[next].units += 1
       shares[next].free += 1
     }

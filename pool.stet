@@ -31,6 +31,7 @@ pub type Pool {
   claim @guaranteed == @accounts.values().sum(account => account.guarantee)
   claim @guaranteed <= @capacity
   claim every _, account in @accounts { account.is_balanced() }
+  claim every _, account in @accounts { account.totals.free >= 0 }
 
   // Each call below says exactly what it does to the order. This also binds any that's added later.
   claim every method { keeps_order(old @accounts, @accounts) }
@@ -224,6 +225,7 @@ pub fn Pool.run_round(edit self, demands: Map<Text, Units>) -> Map<Text, Share> 
   }
 
   claim if succeeds { keeps_to_ceilings(old self, result) }
+  claim if succeeds { favors_nobody(old self, demands, result) }
 
   for name, _ in demands {
     if not @accounts.has(name) { fail :unknown_user(name) }
@@ -305,6 +307,7 @@ pub spec fn requests_of(pool: Pool, demands: Map<Text, Units>) -> [Request] {
     guarantee: user.value.guarantee,
     credit: user.value.credit,
     demand: counted_demand(user.value, demands.get(user.key) else 0),
+    earlier_free: user.value.totals.free,
   })
 }
 
@@ -355,6 +358,20 @@ pub spec fn keeps_to_ceilings(pool: Pool, shares: Map<Text, Share>) -> Bool {
     if account.ceiling is some(ceiling) {
       most = max(ceiling, account.guarantee)
       shares.get(name) is some(share) and share.units <= most and share.afresh <= most
+    }
+  }
+}
+
+// I never get more free units than someone who still wants more, and has had fewer than I have.
+pub spec fn favors_nobody(pool: Pool, demands: Map<Text, Units>, shares: Map<Text, Share>) -> Bool {
+  every name, account in pool.accounts {
+    every other_name, other in pool.accounts {
+      wanted = counted_demand(other, demands.get(other_name) else 0)
+      shares.get(name) is some(mine)
+        and shares.get(other_name) is some(theirs)
+        and if theirs.units < wanted and other.totals.free < account.totals.free {
+          mine.free <= theirs.free
+        }
     }
   }
 }

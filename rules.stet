@@ -102,6 +102,7 @@ pub spec fn fading_does_no_harm(requests: [Request], shares: [Share]) -> Bool {
 }
 
 // Leftovers are whatever nobody can pay for, and all of them are split as equally as demands allow.
+// The odd units go to those who have had the fewest free, and only then to the earliest.
 pub spec fn gives_leftovers_away(
   settings: Settings,
   capacity: Int,
@@ -116,7 +117,8 @@ pub spec fn gives_leftovers_away(
             if served.free > 0 {
               (other.units - other.free == requests[j].demand or other.credit == 0)
                 and if other.units < requests[j].demand {
-                  served.free <= other.free or (served.free == other.free + 1 and i < j)
+                  is_ahead = (requests[i].earlier_free, i) < (requests[j].earlier_free, j)
+                  served.free <= other.free or (served.free == other.free + 1 and is_ahead)
                 }
             }
           }

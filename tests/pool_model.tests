@@ -131,6 +131,7 @@ fn run_round(edit pool: Pool, edit plain: Plain, demands: Map<Text, Units>) {
     guarantee: member.account.guarantee,
     credit: member.account.credit,
     demand: member.satisfied_by(demands.get(member.name) else 0),
+    earlier_free: member.account.totals.free,
   })
 
   // The model lends one unit at a time, so with a huge capacity, the proved `divide` stands in.
@@ -221,4 +222,14 @@ test "a pool matches the model with credit near its limit" (founders: Founders, 
 
 test "a pool matches the model with the largest amounts" (founders: Founders, steps: List<Step>) {
   compare(:extreme_credit_and_units, founders, steps)
+}
+
+// Drawn steps alone seldom run a pool out of credit. Here five busy founders soon spend theirs on
+// Eve's seven units, and then tie for them after every step.
+test "a pool that lives on its leftovers matches the model" (steps: List<Step>) {
+  seven = Amount { number: 7, is_extreme: false }
+  busy_round = Step.round(List.filled(5, seven))
+  var all: List<Step> = [:gives_leftovers(true), :add(:eve, seven, seven), busy_round, busy_round]
+  for step in steps { all.extend([step, busy_round]) }
+  compare(:all_small, founders: 5, steps: all)
 }
