@@ -26,18 +26,21 @@ for.
 9. I keep my place in the order for as long as I stay in the pool.
 10. Fading neither makes nor destroys credit, and never puts anyone ahead of someone who had more.
     No balance fades to above the highest or below the lowest that there was.
-11. Free units change nobody's credit, and take nothing from anyone's allocation.
+11. Free units change nobody's credit, and take nothing from anyone's guaranteed or paid units.
 12. Neither setting affects `afresh`, and changing a setting changes no account.
 13. I never get more than my ceiling in a round, free units included, and nor would I `afresh`. The
     one exception is rule 1: if my guarantee is above my ceiling, I never get more than my
     guarantee.
 14. A ceiling that my demand doesn't exceed changes nobody's share.
 15. Setting, changing or taking away a ceiling changes nobody's credit or totals.
+16. I never get an odd free unit ahead of someone who wants more and has had fewer free units.
+17. Earlier free units decide who gets the odd free units, and nothing else.
 
 ## Other rules
 - Priority is decided unit by unit, so two borrowers take turns once their credit is level.
 - A tie goes to the user who was added first. That holds for borrowers, for lenders, for the odd
-  credits of fading, and for the odd units of leftovers and of a fresh division.
+  credits of fading, and for the odd units of a fresh division. For the odd units of leftovers, it
+  holds only among those who have had equally many free units.
 - Leftovers are split with no regard to guarantees, or to what anyone paid for in that round.
 - A larger guarantee doesn't bring a larger allowance, or a larger part of the faded credit.
 - Rounding the allowance up makes credit grow even if all the capacity is used: with 100 users and

@@ -60,7 +60,10 @@ shared equally among all the users. The odd credits go one each to those who had
 fading. A share's `fading` is the net gain, and is negative for a loss.
 
 **Giving leftovers away** splits the capacity that nobody can pay for equally among those who still
-want more, up to their demands. These units cost nothing, and earn lenders nothing.
+want more, up to their demands. These units cost nothing, and earn lenders nothing. The odd units go
+one each to those who want more and have had the fewest free units in earlier rounds, by their
+`totals.free`. Only then does the first added win. That count never fades, and a newcomer or a
+restored user counts from zero, so they win the odd units until they've caught up with the others.
 
 ### Choosing a memory
 Decide how long lending should still count, and make the memory at least that long. If rounds are
@@ -144,18 +147,20 @@ pool, so `divide` has none.
 | `pool.set_memory(rounds)` | Sets the memory for later rounds, or turns it off if given `none`. |
 | `pool.set_gives_leftovers(is_on)` | Turns giving leftovers away on or off for later rounds. |
 | `pool.settings` | Has the present `memory` and `gives_leftovers`. |
-| `divide(capacity, requests, settings)` | Runs a round with no pool, on a list of `Request { guarantee, credit, demand }`, if you'd rather store the credits yourself. Pass settings such as `Settings { memory: 30, gives_leftovers: true }`, or leave them out. |
+| `divide(capacity, requests, settings)` | Runs a round with no pool, on a list of `Request { guarantee, credit, demand }`, if you'd rather store the credits yourself. Pass settings such as `Settings { memory: 30, gives_leftovers: true }`, or leave them out. If you give leftovers away, add up each user's `free` and pass it as their request's `earlier_free`. Left out, that's zero, so the first requests always win the odd units. |
 
 A pool lives in RAM. To carry on after a restart, save its settings and each user's guarantee,
 credit and ceiling. Restore the settings, add the users in the same order, and set their ceilings.
-Their totals then start from zero.
+Their totals then start from zero, so the pool forgets who has had free units, and the odd ones may
+go to other users than they would have.
 
 A call fails with `:overcommitted` if the guarantees would exceed the capacity, or with
-`:name_taken` or `:unknown_user`. `Units` is an Int and `Credit` an i128, and passing a negative one
-panics, so check numbers from outside with `Units.of(n)` and `Credit.of(n)`. A memory of zero or
-less panics too, so check it with `Memory.of(n) else …`. Don't leave out the `else`, since
-`Memory.of` gives `none` for a bad number, and passing that on would turn the memory off. The same
-goes for a ceiling and `Units.of`, where it would take the ceiling away.
+`:name_taken` or `:unknown_user`. `Units` is an Int, and `Credit` and `TotalUnits` (the type of
+`earlier_free`) are i128s. Passing a negative one panics, so check numbers from outside with
+`Units.of(n)`, `Credit.of(n)` and `TotalUnits.of(n)`. A memory of zero or less panics too, so check
+it with `Memory.of(n) else …`. Don't leave out the `else`, since `Memory.of` gives `none` for a bad
+number, and passing that on would turn the memory off. The same goes for a ceiling and `Units.of`,
+where it would take the ceiling away.
 
 A round's time grows with the number of users, and only with the logarithm of the amounts. A million
 users with amounts in the trillions took about 0.4 s a round, and about 0.7 s with both settings on
@@ -182,7 +187,8 @@ the exact wording):
 - Fading neither makes nor destroys credit, and never puts anyone ahead of someone who had more. No
   balance fades to above the highest or below the lowest that there was.
 - Units are free only if leftovers are given away, and nobody who wants them can pay. They're split
-  as equally as the demands allow.
+  as equally as the demands allow, and the odd ones go to the lowest `earlier_free` among those who
+  want more.
 - Giving leftovers away adds each user's free units to their allocation, and changes nothing else in
   anyone's share.
 - `afresh` meets the guarantees, and splits the rest as equally as the demands allow. Neither
@@ -199,6 +205,8 @@ For a pool:
   that user's account.
 - Under any settings, nobody's `units` or `afresh` is more than their ceiling, unless their
   guarantee is above it. Then they can get up to their guarantee, and no more.
+- Nobody gets more free units than a user who still wants more, is below their ceiling, and has had
+  fewer free units since they were added.
 - A ceiling that the user's demand doesn't exceed changes nobody's share (proved.stet).
 - A user's credit always equals their opening credit, plus all fading, allowances and earnings, less
   all that they've spent or forfeited. The guarantees never exceed the capacity.

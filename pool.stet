@@ -14,7 +14,7 @@ pub data Account {
 pub data Totals {
   units: i128 = 0,
   afresh: i128 = 0,
-  free: i128 = 0,
+  free: TotalUnits = 0,
   fading: i128 = 0,
   allowance: i128 = 0,
   earned: i128 = 0,
@@ -31,7 +31,6 @@ pub type Pool {
   claim @guaranteed == @accounts.values().sum(account => account.guarantee)
   claim @guaranteed <= @capacity
   claim every _, account in @accounts { account.is_balanced() }
-  claim every _, account in @accounts { account.totals.free >= 0 }
 
   // Each call below says exactly what it does to the order. This also binds any that's added later.
   claim every method { keeps_order(old @accounts, @accounts) }
@@ -235,6 +234,7 @@ pub fn Pool.run_round(edit self, demands: Map<Text, Units>) -> Map<Text, Share> 
     guarantee: account.guarantee,
     credit: account.credit,
     demand: account.cap(demands.get(name) else 0),
+    earlier_free: account.totals.free,
   })
 
   prove requests == asked
@@ -274,22 +274,22 @@ fn Account.cap(self, demand: Units) -> Units {
 
 fn Account.record(edit self, share: Share) {
   @credit = share.credit
-  add_to_total(edit @totals.units, share.units)
-  add_to_total(edit @totals.afresh, share.afresh)
-  add_to_total(edit @totals.free, share.free)
-  add_to_total(edit @totals.fading, share.fading)
-  add_to_total(edit @totals.allowance, share.allowance)
-  add_to_total(edit @totals.earned, share.earned)
-  add_to_total(edit @totals.spent, share.spent)
-  add_to_total(edit @totals.forfeited, share.forfeited)
+  @totals.units = add_to_total(@totals.units, share.units)
+  @totals.afresh = add_to_total(@totals.afresh, share.afresh)
+  @totals.free = add_to_total(@totals.free, share.free)
+  @totals.fading = add_to_total(@totals.fading, share.fading)
+  @totals.allowance = add_to_total(@totals.allowance, share.allowance)
+  @totals.earned = add_to_total(@totals.earned, share.earned)
+  @totals.spent = add_to_total(@totals.spent, share.spent)
+  @totals.forfeited = add_to_total(@totals.forfeited, share.forfeited)
 }
 
 // This sum is the one place where a pool may panic, so put nothing else here. A total starts at
 // zero and gains less than 2^63 in a round, so it would take more than 10^19 rounds to overflow.
 // Fading can move more in a round, but the account balances, so its total stays within max_credit
 // of the net of the others.
-fn add_to_total(edit total: i128, amount: i128) {
-  total = total.checked_add(amount) else panic("a total overflowed")
+fn add_to_total(total: i128, amount: i128) -> i128 {
+  total.checked_add(amount) else panic("a total overflowed")
 }
 
 pub spec fn Account.is_balanced(self) -> Bool {

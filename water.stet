@@ -49,6 +49,77 @@ pub fn fill(vessels: [Vessel], amount: Units) -> List<Units> {
   depths
 }
 
+// Like fill, but a tie goes to the vessel with the lowest rank, and only then to the earlier one.
+pub fn fill_ranked(vessels: [Vessel], ranks: [i128], amount: Units) -> List<Units> {
+  require ranks.size == vessels.size
+
+  claim result.size == vessels.size
+  claim every i, vessel in vessels { result[i] <= vessel.room }
+  claim result.sum() == min(amount, vessels.sum(vessel => vessel.room))
+  claim every i, served in vessels {
+    every j, waiting in vessels {
+      if result[i] > 0 and result[j] < waiting.room {
+        (served.floor + result[i] - 1, ranks[i], i) < (waiting.floor + result[j], ranks[j], j)
+      }
+    }
+  }
+
+  level = level_reached(vessels, amount) else return vessels.map(vessel => vessel.room)
+
+  // What's left is too little for all the vessels that tie for the next unit.
+  left = Int(amount - volume(vessels, level))
+  tied = tied_at(vessels, ranks, level)
+  var depths = vessels.map(vessel => vessel.depth_at(level))
+  for at in 0..left {
+    invariant depths.size == vessels.size and depths.sum() == volume_of(vessels, level) + at
+    invariant every i, vessel in vessels {
+      depths[i] == vessel.depth_at(level) + Int(tied[..at].has(i))
+    }
+
+    prove not tied[..at].has(tied[at])
+    depths[tied[at]] += 1
+  }
+
+  depths
+}
+
+// Returns the positions of the vessels that would rise from this level, in order of rank.
+fn tied_at(vessels: [Vessel], ranks: [i128], level: Level) -> List<Int> {
+  require ranks.size == vessels.size
+
+  claim result.size == volume_of(vessels, level + 1) - volume_of(vessels, level)
+  claim every i in result { 0 <= i < vessels.size and vessels[i].rises_from(level) }
+  claim every i, vessel in vessels {
+    if vessel.rises_from(level) { result.has(i) }
+  }
+
+  claim every at, i in result {
+    every later, j in result {
+      if at < later { (ranks[i], i) < (ranks[j], j) }
+    }
+  }
+
+  var tied = List<(i128, Int)>()
+  for at, vessel in vessels {
+    invariant tied.size == volume_of(vessels[..at], level + 1) - volume_of(vessels[..at], level)
+    invariant every entry in tied {
+      0 <= entry.1 < at and entry.0 == ranks[entry.1] and vessels[entry.1].rises_from(level)
+    }
+
+    invariant every i in 0..at {
+      if vessels[i].rises_from(level) { tied.has((ranks[i], i)) }
+    }
+
+    invariant tied.all_distinct(entry => entry.1)
+
+    if vessel.rises_from(level) { tied.push((ranks[at], at)) }
+  }
+
+  tied.sort()
+  prove tied.all_distinct(entry => entry.1)
+  tied.map(entry => entry.1)
+}
+
 // Wide enough for the brim of any vessel.
 type Level = i128 where -max_credit <= it <= 2 * max_credit
 
@@ -93,6 +164,8 @@ fn volume(vessels: [Vessel], level: Level) -> i128 {
 }
 
 fn Vessel.depth_at(self, level: Level) -> Units { Int((level - @floor).clamp(0, @room)) }
+
+fn Vessel.rises_from(self, level: Level) -> Bool { @floor <= level < @floor + @room }
 
 spec fn volume_of(vessels: [Vessel], level: Int) -> Int {
   vessels.sum(vessel => max(0, min(level - vessel.floor, vessel.room)))

@@ -26,3 +26,16 @@ test "it matches pouring one unit at a time" (pairs: List<(i8, u8)>, amount: u8)
 
   expect fill(vessels, amount) == depths
 }
+
+test "with ranks, it matches pouring one unit at a time" (rows: List<(i8, u8, i128)>, amount: u8) {
+  vessels = rows.map(((floor, room, _)) => Vessel { floor, room })
+  ranks = rows.map(row => row.2)
+  var depths = List<Units>.filled(vessels.size, 0)
+  for _ in 0..amount {
+    open = List.filled_by(vessels.size, i => i).filter(i => depths[i] < vessels[i].room)
+    lowest = open.min_by(i => (vessels[i].floor + depths[i], ranks[i], i)) else break
+    depths[lowest] += 1
+  }
+
+  expect fill_ranked(vessels, ranks, amount) == depths
+}

@@ -54,3 +54,21 @@ test "earlier free units decide only the odd ones, and never lift a ceiling" {
   expect round(edit pool, [9, 9, 9, 0])
     == [all_free(1, afresh: 2), all_free(2, afresh: 1), all_free(1, afresh: 1), nothing]
 }
+
+test "a user who comes back counts from zero, and wins the odd unit until they've caught up" {
+  var pool = pool_of(1, [(1, 0), (0, 0), (0, 0)])
+  for _ in 0..20 { _ = round(edit pool, [0, 1, 1]) }
+  expect pool.remove_user("cat").totals.free == 10
+
+  pool.add_user("cat", 0, 0)
+  for _ in 0..10 { expect round(edit pool, [0, 1, 1])[2].free == 1 }
+  expect round(edit pool, [0, 1, 1])[1].free == 1
+}
+
+test "users still take turns once their free units are past the largest Int" {
+  most = Int.max_value()
+  var pool = pool_of(most, [(0, 0), (0, 0), (most, 0)])
+  for turn in 0..8 {
+    expect round(edit pool, [most, most])[turn % 2].free == most / 2 + 1
+  }
+}

@@ -1,6 +1,7 @@
 // Checks what the README tells callers to do, and to expect.
 
-import fairshares { Credit, Memory, Pool, Units }
+import fairshares { Credit, Memory, Pool, Request, Share, TotalUnits, Units }
+import ../model
 
 test "the README's example gives the shares that it prints" {
   var pool = Pool.new(10)
@@ -20,7 +21,7 @@ test "the README's example gives the shares that it prints" {
 
 type Small = Int where 0 <= it <= 12
 
-test "a pool that's rebuilt from guarantees and credit divides as if it had never stopped" (
+test "a rebuilt pool divides as if it had never stopped, but counts free units from zero" (
   rounds: List<[Small; 4]>,
 ) {
   var pool = Pool.new(11)
@@ -39,7 +40,23 @@ test "a pool that's rebuilt from guarantees and credit divides as if it had neve
       demands[name] = wanted[demands.size]
     }
 
-    expect restarted.run_round(demands) == pool.run_round(demands)
+    requests = pool.accounts.map((name, account) => Request {
+      guarantee: account.guarantee,
+      credit: account.credit,
+      demand: min(demands[name], account.ceiling else demands[name]),
+      earlier_free: 0,
+    })
+
+    from_zero = model.divide(pool.capacity, requests, pool.settings)
+    var expected = pool.run_round(demands)
+    for at, Share { free, .. } in from_zero {
+      edit share = expected.value_at(at)
+      expect (free - share.free).abs() <= 1
+      share.units += free - share.free
+      share.free = free
+    }
+
+    expect restarted.run_round(demands) == expected
   }
 }
 
@@ -50,6 +67,11 @@ test "Units.of and Credit.of turn away just the numbers that are out of range" {
   limit: i128 = 10_000_000_000_000_000_000_000_000_000
   expect Credit.of(-1) is none and Credit.of(0) == 0
   expect Credit.of(limit) == limit and Credit.of(limit + 1) is none
+}
+
+test "TotalUnits.of turns away only a negative count" {
+  expect TotalUnits.of(-1) is none and TotalUnits.of(0) == 0
+  expect TotalUnits.of(i128.max_value()) == i128.max_value()
 }
 
 test "Memory.of turns away zero or less" {
