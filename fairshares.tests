@@ -163,3 +163,22 @@ test "generated rounds with earlier free units match the model" (users: List<(Fe
     expect divide(capacity, requests, settings) == model.divide(capacity, requests, settings)
   }
 }
+
+test "earlier free units move anyone's free units by one at most, and change nothing else" (
+  users: List<(Few, Few, u8, TotalUnits)>,
+  lent: u8,
+  unguaranteed_units: Few,
+) {
+  var requests = users.map(((guarantee, credit, demand, _)) => request(guarantee, credit, demand))
+  requests.push(request(lent, 0, 0))
+  capacity = requests.sum(user => Int(user.guarantee)) + unguaranteed_units
+  settings = Settings { memory: each(none, 3), gives_leftovers: each(false, true) }
+  uncounted = divide(capacity, requests, settings)
+
+  for at, (_, _, _, count) in users { requests[at].earlier_free = count }
+  for at, share in divide(capacity, requests, settings) {
+    gain = share.free - uncounted[at].free
+    expect -1 <= gain <= 1
+    expect share == Share { ..uncounted[at], units: uncounted[at].units + gain, free: share.free }
+  }
+}

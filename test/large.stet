@@ -10,6 +10,7 @@ fn main() {
   run_with_no_settings(edit rng)
   run_with_both_settings(edit rng)
   run_with_ceilings(edit rng)
+  run_on_leftovers(edit rng)
 }
 
 fn run_with_no_settings(edit rng: random.Rng) {
@@ -54,6 +55,30 @@ fn run_with_ceilings(edit rng: random.Rng) {
   pool.set_memory(100)
   shares = run_checked_round(edit pool, edit rng)
   if shares.any(share => share.afresh != share.units) { panic("afresh missed a ceiling") }
+}
+
+// With no credit and no allowance, all that's lent is free, and most users tie for the odd units.
+fn run_on_leftovers(edit rng: random.Rng) {
+  var pool = Pool.new(guarantee * users)
+  for user in 0..users { pool.add_user("user {user}", guarantee, 0) }
+
+  pool.set_gives_leftovers(true)
+  for _ in 0..3 {
+    had = pool.accounts.map((_, account) => account.totals.free)
+    shares = run_checked_round(edit pool, edit rng)
+
+    // A fresh division differs only in giving the odd units to the first users.
+    everyone = List.filled_by(users, i => i)
+    winners = everyone.filter(i => shares[i].units > shares[i].afresh).map(i => had[i])
+    losers = everyone.filter(i => shares[i].units < shares[i].afresh).map(i => had[i])
+    if winners.is_empty() != had.all(count => count == 0) {
+      panic("the odd units should go to the first users just in the first round")
+    }
+
+    if winners.max() is some(most) and losers.any(count => count <= most) {
+      panic("an odd unit went to the wrong user")
+    }
+  }
 }
 
 fn run_checked_round(edit pool: Pool, edit rng: random.Rng) -> List<Share> {
