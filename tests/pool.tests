@@ -132,6 +132,22 @@ test "a latecomer can start with the average credit" {
   expect pool.average_credit() == 4
 }
 
+test "the average follows rounds, additions and removals, but not a refused call" {
+  var pool = pool_of(10, ["ann"], 2, 10)
+  pool.add_user("bob", 2, 5)
+  expect pool.average_credit() == 7
+  expect pool.add_user("cat", 7, 99) fails :overcommitted
+  expect pool.average_credit() == 7
+  _ = pool.run_round(Map())
+  expect pool.average_credit() == 10
+  pool.add_user("cat", 0, 30)
+  expect pool.average_credit() == 17
+  _ = pool.remove_user("bob")
+  expect pool.average_credit() == 21
+  for name in ["ann", "cat"] { _ = pool.remove_user(name) }
+  expect pool.average_credit() is none
+}
+
 test "the average of the largest credits doesn't overflow, and rounds down" {
   var pool = Pool.new(0)
   for user in 0..1000 { pool.add_user("user {user}", 0, max_credit) }
