@@ -35,6 +35,8 @@ for.
 15. Setting, changing or taking away a ceiling changes nobody's credit or totals.
 16. I never get an odd free unit ahead of someone who wants more and has had fewer free units.
 17. Earlier free units decide who gets the odd free units, and nothing else.
+18. The average credit is exactly the mean of the present balances, rounded down. Reading it takes
+    no longer in a large pool than in a small one.
 
 ## Other rules
 - Priority is decided unit by unit, so two borrowers take turns once their credit is level.

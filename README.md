@@ -218,10 +218,12 @@ For a pool:
 - Both settings start off. Only a setting's own call changes it, and that call changes nothing else.
 - No call changes the order of the users who stay, and a newcomer goes last.
 - No call hangs, and none panics except in adding to a user's `totals`.
-- `average_credit` is the mean of the balances, rounded down.
+- `average_credit` is the mean of the present balances, rounded down. The work of reading it has a
+  fixed limit, however many users there are.
 
 Where the proofs stop:
-- They assume that RAM doesn't run out, and say that a call ends but not how soon.
+- They assume that RAM doesn't run out. Apart from `average_credit`, they say that a call ends but
+  not how soon.
 - They take arguments to be in range. A negative amount, a credit over `max_credit` or a memory
   below 1 is checked at run time, and panics in the caller.
 - They don't rule out one of a user's `totals` overflowing its i128. That's checked at run time, and

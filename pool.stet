@@ -27,13 +27,17 @@ pub type Pool {
   pub readonly guaranteed: Units,             // The sum of all the guarantees.
   pub readonly accounts: Map<Text, Account>,  // By name, in the order that they were added.
   pub readonly settings: Settings,
+  total_credit: i128,  // The sum of all the balances.
 }
   claim @guaranteed == @accounts.values().sum(account => account.guarantee)
   claim @guaranteed <= @capacity
+  claim @total_credit == @accounts.values().sum(account => account.credit)
   claim every _, account in @accounts { account.is_balanced() }
 
   // Each call below says exactly what it does to the order. This also binds any that's added later.
   claim every method { keeps_order(old @accounts, @accounts) }
+
+Pool is Equal
 
 pub fn Pool.new(capacity: Units) -> Pool {
   claim never panics
@@ -41,7 +45,7 @@ pub fn Pool.new(capacity: Units) -> Pool {
   claim result.capacity == capacity and result.accounts.is_empty()
   claim result.settings == Settings { memory: none, gives_leftovers: false }
 
-  Pool { capacity, guaranteed: 0, accounts: Map(), settings: Settings {} }
+  Pool { capacity, guaranteed: 0, accounts: Map(), settings: Settings {}, total_credit: 0 }
 }
 
 // The credit is how many units the user can borrow before earning any. If all the capacity is
@@ -64,10 +68,14 @@ pub fn Pool.add_user(edit self, name: Str, guarantee: Units, credit: Credit) fai
   claim leaves_others_alone(old self, self, name)
   claim if succeeds { @accounts.keys() == (old @accounts).keys() + [name] }
 
+  // The total has room for one more balance.
+  proof sum_bounds(@accounts.values(), account => account.credit, 0, max_credit)
+
   if @accounts.has(name) { fail :name_taken(name) }
   if guarantee > @capacity - @guaranteed { fail :overcommitted }
   @accounts[name] = Account { guarantee, credit, opening_credit: credit, totals: Totals {} }
   @guaranteed += guarantee
+  @total_credit += credit
 }
 
 // Returns the user's final account. Their credit leaves with them.
@@ -85,10 +93,12 @@ pub fn Pool.remove_user(edit self, name: Str) -> Account fails Problem {
   claim @accounts.keys() == (old @accounts).keys().filter(other => other != name)
 
   account = @accounts.get(name) else fail :unknown_user(name)
+  prove @total_credit >= 0
 
   // swap_remove would be quicker, but would change who wins a tie.
   @accounts.retain((other, _) => other != name)
   @guaranteed -= account.guarantee
+  @total_credit -= account.credit
   account
 }
 
@@ -181,14 +191,7 @@ pub fn Pool.average_credit(self) -> Credit? {
   }
 
   if @accounts.is_empty() { return none }
-  var total: i128 = 0
-  for _, account in @accounts {
-    invariant 0 <= total <= (@accounts.size - _rest.size()) * max_credit
-
-    total += account.credit
-  }
-
-  total / @accounts.size
+  @total_credit / @accounts.size
 }
 
 // Divides the capacity, updates the accounts, and returns every user's share. A user who isn't in
@@ -248,7 +251,10 @@ pub fn Pool.run_round(edit self, demands: Map<Text, Units>) -> Map<Text, Share> 
 
   var by_name = Map<Text, Share>()
   by_name.reserve(shares.size)
+  @total_credit = 0
   for at, share in shares {
+    invariant @total_credit == shares[..at].sum(done => done.credit)
+    invariant 0 <= @total_credit <= at * max_credit
     invariant by_name.size == at and @accounts.size == before.size
     invariant every i in 0..at {
       by_name.key_at(i) == before.key_at(i) and by_name.value_at(i) == shares[i]
@@ -261,6 +267,7 @@ pub fn Pool.run_round(edit self, demands: Map<Text, Units>) -> Map<Text, Share> 
     invariant every i in at..before.size { @accounts.value_at(i) == before.value_at(i) }
 
     @accounts.value_at(at).record(share)
+    @total_credit += share.credit
     by_name[@accounts.key_at(at)] = share
   }
 
