@@ -84,3 +84,8 @@ pub proof fn afresh_ignores_settings(capacity: Units, requests: [Request], setti
     every i, share in shares { share.afresh == plain[i].afresh }
   }
 }
+
+// Pools are equal just when they're alike in every way, so no call can tell equal ones apart.
+pub proof fn equal_pools_are_identical(pool: Pool, other: Pool) {
+  claim (pool == other) == identical(pool, other)
+}
