@@ -37,6 +37,7 @@ for.
 17. Earlier free units decide who gets the odd free units, and nothing else.
 18. The average credit is exactly the mean of the present balances, rounded down. Reading it takes
     no longer in a large pool than in a small one.
+19. Equal pools give the same answers.
 
 ## Other rules
 - Priority is decided unit by unit, so two borrowers take turns once their credit is level.

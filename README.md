@@ -147,6 +147,7 @@ pool, so `divide` has none.
 | `pool.set_memory(rounds)` | Sets the memory for later rounds, or turns it off if given `none`. |
 | `pool.set_gives_leftovers(is_on)` | Turns giving leftovers away on or off for later rounds. |
 | `pool.settings` | Has the present `memory` and `gives_leftovers`. |
+| `pool == other` | Is true if they have the same capacity, settings and accounts, with their users in the same order. Accounts include the opening credit and totals, so a restored pool seldom equals the original. Comparing just the `accounts` ignores the order, as with any Map. |
 | `divide(capacity, requests, settings)` | Runs a round with no pool, on a list of `Request { guarantee, credit, demand }`, if you'd rather store the credits yourself. Pass settings such as `Settings { memory: 30, gives_leftovers: true }`, or leave them out. If you give leftovers away, add up each user's `free` and pass it as their request's `earlier_free`. Left out, that's zero, so the first requests always win the odd units. |
 
 A pool lives in RAM. To carry on after a restart, save its settings and each user's guarantee,
@@ -217,6 +218,7 @@ For a pool:
 - A user starts with no ceiling. Only `set_ceiling` changes one, and it changes nothing else.
 - Both settings start off. Only a setting's own call changes it, and that call changes nothing else.
 - No call changes the order of the users who stay, and a newcomer goes last.
+- Two pools are equal exactly when they're alike in every way, including the order of their users.
 - No call hangs, and none panics except in adding to a user's `totals`.
 - `average_credit` is the mean of the present balances, rounded down. The work of reading it has a
   fixed limit, however many users there are.

@@ -88,4 +88,6 @@ pub proof fn afresh_ignores_settings(capacity: Units, requests: [Request], setti
 // Pools are equal just when they're alike in every way, so no call can tell equal ones apart.
 pub proof fn equal_pools_are_identical(pool: Pool, other: Pool) {
   claim (pool == other) == identical(pool, other)
+
+  maps_go_by_entries()
 }

@@ -37,7 +37,20 @@ pub type Pool {
   // Each call below says exactly what it does to the order. This also binds any that's added later.
   claim every method { keeps_order(old @accounts, @accounts) }
 
-Pool is Equal
+// The order of the users decides ties, but `==` on a Map ignores it. The two sums follow from the
+// accounts.
+Pool is Equal {
+  fn equals(self, other: Self) -> Bool {
+    if @capacity != other.capacity or @settings != other.settings { return false }
+    if @accounts.size != other.accounts.size { return false }
+    for at in 0..@accounts.size {
+      if @accounts.key_at(at) != other.accounts.key_at(at) { return false }
+      if @accounts.value_at(at) != other.accounts.value_at(at) { return false }
+    }
+
+    true
+  }
+}
 
 pub fn Pool.new(capacity: Units) -> Pool {
   claim never panics
