@@ -112,6 +112,27 @@ memory 1: 0 rounds
 ```
 In this folder, `stet run demo/memory.stet` runs it.
 
+## Adding users to a running pool
+**Open a latecomer with the pool's lowest balance.** Finding it visits every user, so read it once
+for a whole batch:
+
+```stet
+fn add_latecomers(edit pool: Pool, names: [Str], guarantee: Units) {
+  // An empty pool has no lowest balance, so its first users get your usual opening credit.
+  lowest = pool.accounts.map((_, account) => account.credit).min() else 10
+  for name in names { pool.add_user(name, guarantee, credit: lowest) }
+}
+```
+They start behind everyone who has more, so they may have to wait to borrow. But the other choices
+can do far worse:
+
+- **The credit that the others opened with can be too little,** since balances tend to grow. If 100
+  users with no guarantee have competed for 10 units for 1,000 rounds, a latecomer who opens as they
+  did gets nothing for 9,010 rounds. With the lowest balance, that's 10 rounds.
+- **The average can be too much,** since idle users raise it. If two busy users and an idle one,
+  with guarantees of 2, have shared 12 units for 1,000 rounds, a latecomer with the average holds
+  the busy ones to their guarantees for 222 rounds. With the lowest balance, the three get 4 each.
+
 ## Putting a ceiling on one user
 Even with a memory, a user with a lot of credit can take all the spare capacity at once. A *ceiling*
 is the most units that they get in one round, free ones included. Users start with none, even if
@@ -140,7 +161,7 @@ pool, so `divide` has none.
 | `pool.add_user(name, guarantee, credit)` | Adds a user, with that opening credit. |
 | `pool.run_round(demands)` | Returns a `Share` for each user. Anyone who's left out of `demands` wants nothing. |
 | `pool.accounts` | Has each user's guarantee, credit and ceiling, and the `totals` of their shares so far. Compare `totals.units` with `totals.afresh` to see what credit has changed. |
-| `pool.average_credit()` | Gives the mean balance, as a guide to a latecomer's opening credit, since balances tend to grow. A long-idle user raises it, so it can put the latecomer far ahead of the busy users. With a memory, fading evens out a poor choice. |
+| `pool.average_credit()` | Gives the mean balance, rounded down, or `none` if there are no users. It's as quick in a large pool as in a small one. It isn't a safe opening credit for a latecomer. |
 | `pool.remove_user(name)` | Removes a user, and returns their account. |
 | `pool.set_guarantee(name, units)`, `pool.set_capacity(units)` | Changes one for later rounds. |
 | `pool.set_ceiling(name, units)` | Sets a user's ceiling for later rounds, or takes it away if given `none`. |

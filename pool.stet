@@ -192,8 +192,8 @@ pub fn Pool.set_gives_leftovers(edit self, gives_leftovers: Bool) {
   @settings.gives_leftovers = gives_leftovers
 }
 
-// Rounds down, and returns none if there are no users. Balances tend to grow over time, so this is
-// a guide to a latecomer's opening credit. It counts idle users, who may hold most of the credit.
+// Rounds down, and returns none if there are no users. It counts idle users, who may hold most of
+// the credit, so the lowest balance is a safer opening credit for a latecomer.
 pub fn Pool.average_credit(self) -> Credit? {
   claim never panics
   claim terminates

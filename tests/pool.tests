@@ -125,7 +125,7 @@ test "each refusal's message says what was wrong, and names the user" {
   ]
 }
 
-test "a latecomer can start with the average credit" {
+test "the average credit rounds down, and an empty pool has none" {
   expect Pool.new(5).average_credit() is none
   var pool = pool_of(5, ["a"], 0, 2)
   pool.add_user("b", 0, 7)

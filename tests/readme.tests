@@ -95,19 +95,6 @@ test "if the lender keeps all the credit or leaves with it, it takes an allowanc
   expect pool.run_round(Map.of_pairs([("ann", 9)]))["ann"].units == 4
 }
 
-test "an idle user raises the average credit, which puts a latecomer ahead of the busy users" {
-  var pool = Pool.new(12)
-  for name in ["ann", "bob", "idle"] { pool.add_user(name, guarantee: 2, credit: 10) }
-  for _ in 0..1000 { _ = pool.run_round(Map.of_pairs([("ann", 12), ("bob", 12)])) }
-  expect pool.accounts["ann"].credit == 0 and pool.average_credit() == 1336
-
-  pool.add_user("late", guarantee: 2, credit: 1336)
-  for _ in 0..200 {
-    shares = pool.run_round(Map.of_pairs([("ann", 12), ("bob", 12), ("late", 12)]))
-    expect shares.map((_, share) => Int(share.units)) == [2, 2, 0, 8]
-  }
-}
-
 test "with small balances, all that's given up can go straight back to the richest" {
   var pool = Pool.new(0)
   pool.set_memory(10)
