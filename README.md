@@ -46,13 +46,20 @@ of it was `free`, their new balance (`credit`) and what changed it (`fading`, `a
 
 **Give users some opening credit.** It's how much they can borrow before they've earned any. If all
 the capacity is guaranteed and nobody has credit, nobody can ever pay. The busy users can also run
-out for good, if the lenders never spend their credit or leave with it. To prevent that, leave some
-capacity unguaranteed, so that there's an allowance, or use the settings below.
+out for good, if the lenders never spend their credit or leave with it. Leaving some capacity
+unguaranteed gives them an allowance, but only giving leftovers away ensures that capacity isn't
+idle for want of credit.
+
+**Don't open users at `max_credit`,** as if it meant "unlimited". What they save is forfeited, so
+the first can win every round. Give them enough for their longest burst, and stay far below it.
 
 ## Keeping a long-running pool busy and fair
 Over time, credit piles up with those who don't use it. They can come back and hold the others to
 their guarantees, and until then capacity sits idle because the busy users can't pay. Two
-independent settings stop this. Both are off by default.
+independent settings help, and both are off by default. A memory limits how far credit piles up.
+
+**To keep capacity busy, give leftovers away.** A memory alone can leave units idle for good. A
+short one can even cause that, by moving credit from the busy users to the idle ones.
 
 **Memory** is a number of rounds, from 1 up. At the start of every round, even if nobody asks for
 anything, each user gives up their balance divided by the memory, rounded down. All of that is
@@ -76,6 +83,9 @@ off, at no more than about the memory times their allowance and earnings in a ro
 - **A balance smaller than the memory gives up nothing.** One that's a little larger may get it all
   back as an odd credit. So a memory that's long compared with the balances does little or nothing,
   as 1000 does below. If your amounts are that small, count in finer units, such as millicores.
+- **Small gaps stall fading too, however large the balances.** A gap of less than twice the memory
+  may never close: with a memory of 100, fading never moves balances of 1,000,000 and 1,000,199. If
+  such a lead matters, shorten the memory or count in finer units.
 
 Try a few on a case like your own:
 
@@ -153,6 +163,11 @@ pool, so `divide` has none.
 - **A user with a ceiling spends their lead more slowly.** In the example above, with a memory of
   100, Bob takes 8 units and leaves Ann 2 for 93 rounds. With a ceiling of 6 he leaves her 4 from
   the start, but she gets no more than that for 182 rounds.
+- **A ceiling can also build a lead,** from the allowance that its user can't spend. If Ann and Bob
+  both ask for 10 from the start, with no memory, a ceiling of 3 puts him 730 credits ahead in 365
+  rounds. Set a memory to limit that. With a memory of 30, his lead is 120.
+- **What a ceiling frees can stay idle though another user wants it,** if they can't pay. Give
+  leftovers away so that they get it.
 
 ## Calls
 | Call | What it does |
@@ -215,14 +230,14 @@ the exact wording):
   anyone's share.
 - `afresh` meets the guarantees, and splits the rest as equally as the demands allow. Neither
   setting affects it.
-- When users tie for a unit or a credit, it goes to the one whose request comes first.
+- When those rules leave users tied for a unit or a credit, it goes to the earliest request.
 
 If the guarantees don't fit, `divide` fails with `:overcommitted`. It never panics or hangs.
 
 For a pool:
 - A round follows all the rules above, once each demand has been cut to the user's ceiling (but
   never to below their guarantee). So capacity can be idle while a user at their ceiling asks for
-  more.
+  more. Each user's `earlier_free` is their `totals.free`.
 - Each share is the one that `divide` gives. It's returned under the right name, and recorded in
   that user's account.
 - Under any settings, nobody's `units` or `afresh` is more than their ceiling, unless their
@@ -254,10 +269,13 @@ Where the proofs stop:
 - They hold for whatever `max_credit` is. That it's 10^28 is only tested.
 - If you call `divide` yourself, storing the credits and keeping the order are up to you.
 
-These are only tested: the wording of each failure's message, the examples above, carrying on after
-a restart, the warnings about opening credit, the advice on choosing a memory, how long a lead lasts
-under a ceiling, and that a round of a million users with huge amounts finishes, with both settings
-off, with both on, and with ceilings.
+These are only tested:
+- The wording of each failure's message, the examples above, and carrying on after a restart.
+- That earlier free units move anyone's free units by one at most, and change nothing else.
+- The advice and warnings on opening credit, latecomers, idle capacity, memories and ceilings.
+- That a round of a million users with huge amounts finishes, with both settings off, with both on,
+  with ceilings, and on leftovers alone.
+- That adding 20,000 users to a million, reading the average before each, takes under a second.
 
 The tests also compare `divide` and pools with a model that lends one unit at a time. Their drawn
 pools have up to eight users, reach the limit on credit, change their settings and ceilings, and go

@@ -1,6 +1,6 @@
 // Checks what the README tells callers to do, and to expect.
 
-import fairshares { Credit, Memory, Pool, Request, Share, TotalUnits, Units }
+import fairshares { Credit, Memory, Pool, Request, Share, TotalUnits, Units, max_credit }
 import ../model
 
 test "the README's example gives the shares that it prints" {
@@ -142,4 +142,71 @@ test "a ceiling leaves the other user more from the start, but the lead lasts lo
   }
 
   expect pool.run_round(demands)["ann"].units > units
+}
+
+test "a memory alone leaves capacity idle for good, and giving leftovers away doesn't" {
+  var pool = Pool.new(10)
+  pool.set_memory(100)
+  pool.add_user("ann", guarantee: 5, credit: 90)
+  pool.add_user("bob", guarantee: 5, credit: 0)
+  demands = Map<Text, Units>.of_pairs([("ann", 10)])
+  for _ in 0..18 { expect pool.run_round(demands)["ann"].units == 10 }
+  for _ in 0..1000 { expect pool.run_round(demands)["ann"].units == 5 }
+
+  pool.set_gives_leftovers(true)
+  expect pool.run_round(demands)["ann"].units == 10
+}
+
+test "a short memory makes a busy pool idle, by fading credit to those who want nothing" {
+  (memory, units) = each((Memory.of(1), 60), (none, 100))
+  var pool = Pool.new(100)
+  pool.set_memory(memory)
+  for name in ["ann", "bob"] { pool.add_user(name, guarantee: 50, credit: 50) }
+  for user in 0..8 { pool.add_user("user {user}", guarantee: 0, credit: 0) }
+  for _ in 0..10 {
+    for name in ["ann", "bob"] {
+      expect pool.run_round(Map.of_pairs([(name, 100)]))[name].units == units
+    }
+  }
+}
+
+test "a gap of less than twice the memory may never close, however large the balances" {
+  (memory, gap) = each((100, 199), (10, 19))
+  var pool = Pool.new(0)
+  pool.set_memory(memory)
+  pool.add_user("ann", guarantee: 0, credit: 1_000_000)
+  pool.add_user("bob", guarantee: 0, credit: 1_000_199)
+  for _ in 0..1000 { _ = pool.run_round(Map()) }
+  expect pool.accounts["bob"].credit - pool.accounts["ann"].credit == gap
+}
+
+test "a ceiling builds a lead, which a memory limits" {
+  (memory, lead) = each((Memory.of(30), 120), (none, 730))
+  var pool = Pool.new(10)
+  pool.set_memory(memory)
+  pool.set_gives_leftovers(each(false, true))
+  for name in ["ann", "bob"] { pool.add_user(name, guarantee: 2, credit: 0) }
+  pool.set_ceiling("bob", 3)
+  for _ in 0..365 { _ = pool.run_round(Map.of_pairs([("ann", 10), ("bob", 10)])) }
+  expect pool.accounts["bob"].credit - pool.accounts["ann"].credit == lead
+}
+
+test "what a ceiling frees stays idle though another user wants it, unless it's given away" {
+  (gives_leftovers, units) = each((false, 5), (true, 8))
+  var pool = Pool.new(10)
+  pool.set_gives_leftovers(gives_leftovers)
+  for name in ["ann", "bob"] { pool.add_user(name, guarantee: 2, credit: 0) }
+  pool.set_ceiling("bob", 2)
+  for _ in 0..10 {
+    shares = pool.run_round(Map.of_pairs([("ann", 10), ("bob", 10)]))
+    expect shares.map((_, share) => Int(share.units)) == [units, 2]
+  }
+}
+
+test "if users open at the limit on credit, the first wins every round" {
+  (credit, anns_units) = each((max_credit, 1000), (1_000_000, 500))
+  var pool = Pool.new(1)
+  for name in ["ann", "bob"] { pool.add_user(name, 0, credit) }
+  for _ in 0..1000 { _ = pool.run_round(Map.of_pairs([("ann", 1), ("bob", 1)])) }
+  expect pool.accounts.map((_, account) => account.totals.units) == [anns_units, 1000 - anns_units]
 }
