@@ -1,12 +1,7 @@
 # Notes
 
 ## Open questions
-- **Should a ceiling below a user's guarantee cut into the guarantee?** SPEC.md says that everyone
-  always gets the lesser of their demand and their guarantee. The ticket on ceilings says that
-  nobody ever gets more than their ceiling, and doesn't mention guarantees. With a guarantee of 4, a
-  ceiling of 1 and a demand of 9, only one can hold. For now the guarantee wins, so that user gets
-  4, and it takes a lower guarantee to hold them to less. The other choices are to give them 1, or
-  to refuse any call that would put a ceiling below a guarantee.
+None.
 
 ## Rules that must always hold
 These hold under any settings. A user who reaches their ceiling counts as having all that they asked
@@ -50,7 +45,8 @@ for.
   10 units, each gains 0.9 a round. Fading doesn't stop that, since it only moves credit.
 - Adding a user again after removing them opens a new account, last in order.
 - Changing a guarantee or the capacity leaves all credit and ceilings as they were.
-- A ceiling may be zero, or more than the capacity.
+- A ceiling may be zero, or more than the capacity. Neither `set_ceiling` nor `set_guarantee` is
+  refused for putting a ceiling below a guarantee.
 - If a call has two things wrong with it, a taken or unknown name is reported before
   `:overcommitted`. A round reports the first unknown name in its demands, even if that name wants
   nothing.
