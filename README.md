@@ -39,10 +39,11 @@ demo/main.stet is a longer example, which `stet run demo/main.stet` builds and r
 6. If leftovers are given away, whatever is still idle goes *free* to those who want more.
 7. Any credit above `max_credit` (10^28) is *forfeited*.
 
-Ties go to the user who was added first. A user's `Share` has their allocation (`units`), how much
-of it was `free`, their new balance (`credit`) and what changed it (`fading`, `allowance`, `earned`,
-`spent` and `forfeited`). For comparison, `afresh` is what they'd get if there were no credit: step
-3, and then an equal split among those who want more.
+A tie for a free unit goes to whoever has had the fewest. Otherwise ties go to the user who was
+added first. A user's `Share` has their allocation (`units`), how much of it was `free`, their new
+balance (`credit`) and what changed it (`fading`, `allowance`, `earned`, `spent` and `forfeited`).
+For comparison, `afresh` is what they'd get if there were no credit: step 3, and then an equal split
+among those who want more.
 
 **Give users some opening credit.** It's how much they can borrow before they've earned any. If all
 the capacity is guaranteed and nobody has credit, nobody can ever pay. The busy users can also run
