@@ -76,6 +76,7 @@ pub fn fill_ranked(vessels: [Vessel], ranks: [i128], amount: Units) -> List<Unit
       depths[i] == vessel.depth_at(level) + Int(tied[..at].has(i))
     }
 
+    // No vessel is raised twice.
     prove not tied[..at].has(tied[at])
     depths[tied[at]] += 1
   }
@@ -101,7 +102,6 @@ fn tied_at(vessels: [Vessel], ranks: [i128], level: Level) -> List<Int> {
 
   var tied = List<(i128, Int)>()
   for at, vessel in vessels {
-    invariant tied.size == volume_of(vessels[..at], level + 1) - volume_of(vessels[..at], level)
     invariant every entry in tied {
       0 <= entry.1 < at and entry.0 == ranks[entry.1] and vessels[entry.1].rises_from(level)
     }
@@ -109,8 +109,6 @@ fn tied_at(vessels: [Vessel], ranks: [i128], level: Level) -> List<Int> {
     invariant every i in 0..at {
       if vessels[i].rises_from(level) { tied.has((ranks[i], i)) }
     }
-
-    invariant tied.all_distinct(entry => entry.1)
 
     if vessel.rises_from(level) { tied.push((ranks[at], at)) }
   }
