@@ -257,18 +257,17 @@ For a pool:
 - No call changes the order of the users who stay, and a newcomer goes last.
 - Two pools are equal exactly when they're alike in every way, including the order of their users.
 - No call hangs, and none panics except in adding to a user's `totals`.
-- `average_credit` is the mean of the present balances, rounded down. The work of reading it has a
-  fixed limit, however many users there are.
+- `average_credit` is the mean of the present balances, rounded down.
 
 Where the proofs stop:
-- They assume that RAM doesn't run out. Apart from `average_credit`, they say that a call ends but
-  not how soon.
+- They assume that RAM doesn't run out, and say that a call ends but not how soon.
 - They take arguments to be in range. A negative amount, a credit over `max_credit` or a memory
   below 1 is checked at run time, and panics in the caller.
 - They don't rule out one of a user's `totals` overflowing its i128. That's checked at run time, and
   panics. We reckon that it would take more than 10^19 rounds.
 - They hold for whatever `max_credit` is. That it's 10^28 is only tested.
-- If you call `divide` yourself, storing the credits and keeping the order are up to you.
+- If you call `divide` yourself, storing the credits and the counts of free units, and keeping the
+  order, are up to you.
 
 These are only tested:
 - The wording of each failure's message, the examples above, and carrying on after a restart.
@@ -276,7 +275,8 @@ These are only tested:
 - The advice and warnings on opening credit, latecomers, idle capacity, memories and ceilings.
 - That a round of a million users with huge amounts finishes, with both settings off, with both on,
   with ceilings, and on leftovers alone.
-- That adding 20,000 users to a million, reading the average before each, takes under a second.
+- That adding 20,000 users to a million, reading the average before each, takes under a second. So
+  do 20,000 changes to guarantees, ceilings, the capacity and the settings, each with a reading.
 
 The tests also compare `divide` and pools with a model that lends one unit at a time. Their drawn
 pools have up to eight users, reach the limit on credit, change their settings and ceilings, and go

@@ -9,7 +9,6 @@ must terminate
 
 part pool, rules, laws
 
-import cost
 import ./amounts
 import ./fading { fade }
 import ./water { Vessel, fill, fill_ranked }

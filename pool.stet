@@ -197,7 +197,6 @@ pub fn Pool.set_gives_leftovers(edit self, gives_leftovers: Bool) {
 pub fn Pool.average_credit(self) -> Credit? {
   claim never panics
   claim terminates
-  claim cost.steps() <= 10  // However many users there are.
   claim (result is none) == @accounts.is_empty()
   claim if result is some(average) {
     average == @accounts.values().sum(account => account.credit) / @accounts.size

@@ -1,5 +1,6 @@
-// Adds latecomers to a pool of a million users, reading the average credit before each.
-import fairshares { Pool }
+// Adds latecomers to a pool of a million users, and then changes them, reading the average credit
+// all along. Any call that visited every user would take minutes here.
+import fairshares { Credit, Pool }
 
 const latecomers = 20_000
 
@@ -7,13 +8,37 @@ fn main() {
   var pool = Pool.new(10_000_000)
   for user in 0..1_000_000 { pool.add_user("user {user}", guarantee: 1, credit: 10) }
 
+  within_a_second("additions", at => {
+    credit = checked_average(pool)
+    pool.add_user("latecomer {at}", guarantee: 1, credit: credit)
+  })
+
+  within_a_second("changes", at => {
+    match at % 5 {
+      0 => pool.set_guarantee("latecomer {at}", 2)
+      1 => pool.set_ceiling("latecomer {at}", 3)
+      2 => pool.set_capacity(pool.capacity + 1)
+      3 => pool.set_memory(at)
+      else => pool.set_gives_leftovers(at % 2 == 0)
+    }
+
+    _ = checked_average(pool)
+  })
+}
+
+fn checked_average(pool: Pool) -> Credit {
+  credit = pool.average_credit() else panic("there's no average")
+  if credit != 10 { panic("the average is {credit}") }
+  credit
+}
+
+// Takes one step for each latecomer.
+fn within_a_second<E>(what: Str, step: fn(Int) fails E) fails E {
   start = Clock.monotonic()
-  for added in 0..latecomers {
-    credit = pool.average_credit() else panic("there's no average")
-    if credit != 10 { panic("the average is {credit}") }
-    pool.add_user("latecomer {added}", guarantee: 1, credit: credit)
-    if Clock.monotonic() - start >= 1s { panic("only {added} latecomers were added in a second") }
+  for at in 0..latecomers {
+    step(at)
+    if Clock.monotonic() - start >= 1s { panic("only {at} {what} were made in a second") }
   }
 
-  Console.print("adding {latecomers} latecomers took {Clock.monotonic() - start}")
+  Console.print("{latecomers} {what} took {Clock.monotonic() - start}")
 }
