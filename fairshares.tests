@@ -1,12 +1,9 @@
 import ./model
+import ./tests/helpers { credits, units }
 
 fn request(guarantee: Units, credit: Credit, demand: Units) -> Request {
   Request { guarantee, credit, demand }
 }
-
-fn units(shares: [Share]) -> List<Int> { shares.map(share => Int(share.units)) }
-
-fn credits(shares: [Share]) -> List<i128> { shares.map(share => i128(share.credit)) }
 
 test "a borrower pays the lender of an unused guarantee" {
   expect divide(8, [request(4, 5, 7), request(4, 0, 1)]) == [

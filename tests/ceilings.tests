@@ -1,21 +1,7 @@
 // Worked examples of ceilings.
 
-import fairshares { Account, Credit, Pool, Share, Units }
-
-const names: List<Text> = ["ann", "bob", "cat"]
-const nothing = Share { units: 0, afresh: 0, allowance: 0, earned: 0, spent: 0, credit: 0 }
-
-fn pool_of(capacity: Units, users: [(Units, Credit)]) -> Pool {
-  var pool = Pool.new(capacity)
-  for at, (guarantee, credit) in users { pool.add_user(names[at], guarantee, credit) }
-  pool
-}
-
-fn round(edit pool: Pool, wanted: [Units]) -> List<Share> {
-  var demands = Map<Text, Units>()
-  for at, demand in wanted { demands[names[at]] = demand }
-  pool.run_round(demands).values()
-}
+import fairshares { Account, Share, Units }
+import ./helpers { nothing, pool_of, round }
 
 test "a ceiling leaves the rest to a poorer user, until it's raised or taken away" {
   var pool = pool_of(12, [(4, 20), (4, 5), (4, 0)])

@@ -1,20 +1,17 @@
 // When two pools are equal.
 
 import fairshares { Pool }
-
-fn pool_of(names: [Str]) -> Pool {
-  var pool = Pool.new(1)
-  for name in names { pool.add_user(name, guarantee: 0, credit: 5) }
-  pool
-}
+import ./helpers { pool_of }
 
 test "pools aren't equal if their users are in different orders" {
-  expect pool_of(["ann", "bob"]) != pool_of(["bob", "ann"])
+  var reversed = Pool.new(1)
+  for name in ["bob", "ann"] { reversed.add_user(name, guarantee: 0, credit: 5) }
+  expect pool_of(1, [(0, 5), (0, 5)]) != reversed
 }
 
 test "pools made by the same calls are equal, until one of them is changed" {
-  var pool = pool_of(["ann", "bob"])
-  expect pool == pool_of(["ann", "bob"])
+  var pool = pool_of(1, [(0, 5), (0, 5)])
+  expect pool == pool_of(1, [(0, 5), (0, 5)])
 
   match each(0..6) {
     0 => pool.set_capacity(2)
@@ -25,5 +22,5 @@ test "pools made by the same calls are equal, until one of them is changed" {
     else => _ = pool.run_round(Map())
   }
 
-  expect pool != pool_of(["ann", "bob"])
+  expect pool != pool_of(1, [(0, 5), (0, 5)])
 }

@@ -1,6 +1,7 @@
 // Checks the README's advice on a latecomer's opening credit.
 
 import fairshares { Pool, Units }
+import ./helpers { pool_of, round, units }
 
 // This is the README's example.
 fn add_latecomers(edit pool: Pool, names: [Str], guarantee: Units) {
@@ -16,40 +17,37 @@ test "a batch opens with the lowest balance, or with the usual credit in an empt
   expect pool.accounts.map((_, account) => account.credit) == [10, 3, 3, 3]
 }
 
-// Everyone but the user named "idle" asks for this much. Returns each user's units.
-fn round(edit pool: Pool, demand: Units) -> List<Int> {
-  busy = pool.accounts.keys().filter(name => name != "idle")
-  pool.run_round(Map.of(busy, name => (name, demand))).map((_, share) => Int(share.units))
-}
-
-fn crowded_pool() -> Pool {
+// A hundred users have each asked for one of ten units, for 1,000 rounds.
+fn crowded_pool(gives_leftovers: Bool) -> Pool {
   var pool = Pool.new(10)
-  pool.set_gives_leftovers(true)
+  pool.set_gives_leftovers(gives_leftovers)
   for user in 0..100 { pool.add_user("user {user}", guarantee: 0, credit: 10) }
-  for _ in 0..1000 { _ = round(edit pool, 1) }
+  for _ in 0..1000 { _ = round(edit pool, List<Units>.filled(100, 1)) }
   pool
 }
 
 test "once balances have grown, a latecomer who opens as the others did waits 9,010 rounds" {
-  var pool = crowded_pool()
+  var pool = crowded_pool(gives_leftovers: true)
   pool.add_user("late", guarantee: 0, credit: 10)
-  for _ in 0..9010 { expect round(edit pool, 1).last() == 0 }
-  expect round(edit pool, 1).last() == 1
+  one_each = List<Units>.filled(101, 1)
+  for _ in 0..9010 { expect round(edit pool, one_each)[100].units == 0 }
+  expect round(edit pool, one_each)[100].units == 1
 }
 
 test "one who opens with the lowest balance waits 10 rounds" {
-  var pool = crowded_pool()
+  var pool = crowded_pool(gives_leftovers: true)
   add_latecomers(edit pool, ["late"], guarantee: 0)
   expect pool.accounts["late"].credit == 910
-  for _ in 0..10 { expect round(edit pool, 1).last() == 0 }
-  expect round(edit pool, 1).last() == 1
+  one_each = List<Units>.filled(101, 1)
+  for _ in 0..10 { expect round(edit pool, one_each)[100].units == 0 }
+  expect round(edit pool, one_each)[100].units == 1
 }
 
+// Ann and Bob have asked for everything for 1,000 rounds, and Cat for nothing.
 fn pool_with_an_idle_user(gives_leftovers: Bool) -> Pool {
-  var pool = Pool.new(12)
+  var pool = pool_of(12, [(2, 10), (2, 10), (2, 10)])
   pool.set_gives_leftovers(gives_leftovers)
-  for name in ["ann", "bob", "idle"] { pool.add_user(name, guarantee: 2, credit: 10) }
-  for _ in 0..1000 { _ = round(edit pool, 12) }
+  for _ in 0..1000 { _ = round(edit pool, [12, 12]) }
   pool
 }
 
@@ -58,13 +56,18 @@ test "an idle user raises the average credit, which puts a latecomer ahead of th
   expect pool.accounts["ann"].credit == 0 and pool.average_credit() == 1336
 
   pool.add_user("late", guarantee: 2, credit: 1336)
-  for _ in 0..222 { expect round(edit pool, 12) == [2, 2, 0, 8] }
-  expect round(edit pool, 12)[0] > 2
+  for _ in 0..222 {
+    expect units(round(edit pool, [12, 12, 0, 12])) == [2, 2, 0, 8]
+  }
+
+  expect units(round(edit pool, [12, 12, 0, 12]))[0] > 2
 }
 
 test "a latecomer who opens with the lowest balance shares equally with the busy users" {
   var pool = pool_with_an_idle_user(gives_leftovers: true)
   add_latecomers(edit pool, ["late"], guarantee: 2)
   expect pool.accounts["late"].credit == 0
-  for _ in 0..10 { expect round(edit pool, 12) == [4, 4, 0, 4] }
+  for _ in 0..10 {
+    expect units(round(edit pool, [12, 12, 0, 12])) == [4, 4, 0, 4]
+  }
 }

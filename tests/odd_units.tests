@@ -1,22 +1,7 @@
 // Worked examples of who gets the free units that can't be split equally.
 
-import fairshares { Credit, Pool, Share, Units }
-
-const nothing = Share { units: 0, afresh: 0, allowance: 0, earned: 0, spent: 0, credit: 0 }
-const names: List<Text> = ["ann", "bob", "cat", "dan", "eve", "fay", "gus", "hal"]
-
-fn pool_of(capacity: Units, users: [(Units, Credit)]) -> Pool {
-  var pool = Pool.new(capacity)
-  pool.set_gives_leftovers(true)
-  for at, (guarantee, credit) in users { pool.add_user(names[at], guarantee, credit) }
-  pool
-}
-
-fn round(edit pool: Pool, wanted: [Units]) -> List<Share> {
-  var demands = Map<Text, Units>()
-  for at, demand in wanted { demands[names[at]] = demand }
-  pool.run_round(demands).values()
-}
+import fairshares { Credit, Share, Units }
+import ./helpers { nothing, pool_of, round }
 
 fn all_free(units: Units, afresh: Units) -> Share {
   Share { ..nothing, units, free: units, afresh }
@@ -24,6 +9,7 @@ fn all_free(units: Units, afresh: Units) -> Share {
 
 test "two users take turns at one free unit, though afresh it's always the first's" {
   var pool = pool_of(1, [(0, 0), (0, 0), (1, 0)])
+  pool.set_gives_leftovers(true)
   pool.set_memory(each(none, 100))
   for _ in 0..500 {
     expect round(edit pool, [1, 1]) == [all_free(1, afresh: 1), nothing, nothing]
@@ -36,6 +22,7 @@ test "two users take turns at one free unit, though afresh it's always the first
 
 test "six users who have run out of credit share two free units evenly" {
   var pool = pool_of(8, List<(Units, Credit)>.filled(8, (1, 5)))
+  pool.set_gives_leftovers(true)
   for _ in 0..1000 { _ = round(edit pool, [2, 2, 2, 2, 2, 2]) }
   expect pool.accounts.map((_, account) => account.totals.units)
     == [1334, 1334, 1333, 1333, 1333, 1333, 0, 0]
@@ -43,6 +30,7 @@ test "six users who have run out of credit share two free units evenly" {
 
 test "earlier free units decide only the odd ones, and never lift a ceiling" {
   var pool = pool_of(5, [(0, 0), (0, 0), (0, 0), (5, 0)])
+  pool.set_gives_leftovers(true)
   expect round(edit pool, [9]) == [all_free(5, afresh: 5), nothing, nothing, nothing]
   expect round(edit pool, [0, 2]) == [nothing, all_free(2, afresh: 2), nothing, nothing]
   expect round(edit pool, [9, 9, 9, 0])
@@ -57,6 +45,7 @@ test "earlier free units decide only the odd ones, and never lift a ceiling" {
 
 test "a user who comes back counts from zero, and wins the odd unit until they've caught up" {
   var pool = pool_of(1, [(1, 0), (0, 0), (0, 0)])
+  pool.set_gives_leftovers(true)
   for _ in 0..20 { _ = round(edit pool, [0, 1, 1]) }
   expect pool.remove_user("cat").totals.free == 10
 
@@ -68,6 +57,7 @@ test "a user who comes back counts from zero, and wins the odd unit until they'v
 test "users still take turns once their free units are past the largest Int" {
   most = Int.max_value()
   var pool = pool_of(most, [(0, 0), (0, 0), (most, 0)])
+  pool.set_gives_leftovers(true)
   for turn in 0..8 {
     expect round(edit pool, [most, most])[turn % 2].free == most / 2 + 1
   }

@@ -1,14 +1,9 @@
 import fairshares { Account, Pool, Totals, Units, max_credit }
-
-fn pool_of(capacity: Units, names: [Str], guarantee: Units, credit: Units) -> Pool {
-  var pool = Pool.new(capacity)
-  for name in names { pool.add_user(name, guarantee, credit) }
-  pool
-}
+import ./helpers { pool_of, round, units }
 
 test "over five uneven rounds, memory evens out what fresh divisions don't" {
-  var pool = pool_of(6, ["a", "b", "c"], 1, 6)
-  rounds = [
+  var pool = pool_of(6, [(1, 6), (1, 6), (1, 6)])
+  rounds: List<([Units; 3], [Int; 3])> = [
     ([3, 2, 1], [3, 2, 1]),
     ([3, 0, 0], [3, 0, 0]),
     ([0, 3, 0], [0, 3, 0]),
@@ -16,10 +11,7 @@ test "over five uneven rounds, memory evens out what fresh divisions don't" {
     ([2, 3, 5], [1, 2, 3]),
   ]
 
-  for (wanted, expected) in rounds {
-    shares = pool.run_round(Map.of_pairs([("a", wanted[0]), ("b", wanted[1]), ("c", wanted[2])]))
-    expect shares.map((_, share) => Int(share.units)) == expected
-  }
+  for (wanted, expected) in rounds { expect units(round(edit pool, wanted)) == expected }
 
   expect pool.accounts.map((_, account) => account.totals.units) == [8, 8, 8]
   expect pool.accounts.map((_, account) => account.totals.afresh) == [10, 9, 5]
@@ -27,9 +19,9 @@ test "over five uneven rounds, memory evens out what fresh divisions don't" {
 }
 
 test "a user with no demand lends their whole guarantee" {
-  var pool = pool_of(10, ["a", "b"], 4, 9)
-  expect pool.run_round(Map.of_pairs([("b", 10)]))["a"].units == 0
-  expect pool.accounts["a"] == Account {
+  var pool = pool_of(10, [(4, 9), (4, 9)])
+  expect pool.run_round(Map.of_pairs([("bob", 10)]))["ann"].units == 0
+  expect pool.accounts["ann"] == Account {
     guarantee: 4,
     credit: 14,
     opening_credit: 9,
@@ -38,42 +30,40 @@ test "a user with no demand lends their whole guarantee" {
 }
 
 test "ties go by the order that users were added in, and not the order of the demands" {
-  var pool = pool_of(1, ["b", "a"], 0, 0)
+  var pool = Pool.new(1)
+  for name in ["b", "a"] { pool.add_user(name, guarantee: 0, credit: 0) }
   expect pool.run_round(Map.of_pairs([("a", 1), ("b", 1)]))["b"].units == 1
 }
 
 test "users take turns at a unit that can't be split" {
-  var pool = pool_of(1, ["a", "b", "c"], 0, 0)
-  for _ in 0..300 {
-    _ = pool.run_round(Map.of_pairs([("a", 1), ("b", 1), ("c", 1)]))
-  }
-
+  var pool = pool_of(1, [(0, 0), (0, 0), (0, 0)])
+  for _ in 0..300 { _ = round(edit pool, [1, 1, 1]) }
   expect pool.accounts.all((_, account) => account.totals.units == 100)
 }
 
 test "credit and totals go on past the largest Int" {
   most = Int.max_value()
-  var pool = pool_of(most, ["a", "b"], 0, 0)
-  for _ in 0..4 { _ = pool.run_round(Map.of_pairs([("a", most / 2)])) }
-  expect pool.accounts["a"].totals.units == i128(most / 2) * 4
-  expect pool.accounts["b"].credit == i128(most / 2 + 1) * 4
+  var pool = pool_of(most, [(0, 0), (0, 0)])
+  for _ in 0..4 { _ = round(edit pool, [most / 2]) }
+  expect pool.accounts["ann"].totals.units == i128(most / 2) * 4
+  expect pool.accounts["bob"].credit == i128(most / 2 + 1) * 4
 }
 
 test "a call that's refused changes nothing" {
-  var pool = pool_of(10, ["a"], 4, 9)
+  var pool = pool_of(10, [(4, 9)])
   pool.add_user("rich", 0, max_credit)
   before = copy pool.accounts
-  expect pool.add_user("a", 0, 0) fails :name_taken("a")
-  expect pool.add_user("b", 7, 0) fails :overcommitted
-  expect pool.run_round(Map.of_pairs([("a", 1), ("b", 1)])) fails :unknown_user("b")
+  expect pool.add_user("ann", 0, 0) fails :name_taken("ann")
+  expect pool.add_user("bob", 7, 0) fails :overcommitted
+  expect pool.run_round(Map.of_pairs([("ann", 1), ("bob", 1)])) fails :unknown_user("bob")
   expect pool.accounts == before and pool.guaranteed == 4
 }
 
 test "a pool goes on when a balance grows to the limit, and records what's forfeited" {
-  var pool = pool_of(4, ["a"], 1, 0)
+  var pool = pool_of(4, [(1, 0)])
   pool.add_user("rich", 1, max_credit - 5)
   for _ in 0..4 {
-    expect pool.run_round(Map.of_pairs([("a", 2)]))["a"].units == 2
+    expect pool.run_round(Map.of_pairs([("ann", 2)]))["ann"].units == 2
   }
 
   expect pool.accounts["rich"] == Account {
@@ -87,7 +77,7 @@ test "a pool goes on when a balance grows to the limit, and records what's forfe
 }
 
 test "a user with the most credit there can be doesn't cost another their guarantee" {
-  var pool = pool_of(10, ["ann"], 4, 5)
+  var pool = pool_of(10, [(4, 5)])
   pool.add_user("admin", 0, max_credit)
   wanted = each(0, 6)
   shares = pool.run_round(Map.of_pairs([("ann", 4), ("admin", wanted)]))
@@ -95,21 +85,22 @@ test "a user with the most credit there can be doesn't cost another their guaran
 }
 
 test "raising the capacity doesn't cost anyone their guarantee" {
-  var pool = pool_of(10, ["ann"], 4, 5)
+  var pool = pool_of(10, [(4, 5)])
   pool.add_user("admin", 0, max_credit - 100)
   pool.set_capacity(1000)
   expect pool.run_round(Map.of_pairs([("ann", 4)]))["ann"].units == 4
 }
 
 test "a call with two things wrong is refused for the name" {
-  var pool = pool_of(10, ["a"], 4, 9)
-  expect pool.add_user("a", 11, 0) fails :name_taken("a")
-  expect pool.set_guarantee("b", 11) fails :unknown_user("b")
-  expect pool.run_round(Map.of_pairs([("a", 1), ("z", 0), ("b", 1)])) fails :unknown_user("z")
+  var pool = pool_of(10, [(4, 9)])
+  expect pool.add_user("ann", 11, 0) fails :name_taken("ann")
+  expect pool.set_guarantee("bob", 11) fails :unknown_user("bob")
+  demands = Map<Text, Units>.of_pairs([("ann", 1), ("zed", 0), ("bob", 1)])
+  expect pool.run_round(demands) fails :unknown_user("zed")
 }
 
 test "each refusal's message says what was wrong, and names the user" {
-  var pool = pool_of(10, ["ann"], 4, 9)
+  var pool = pool_of(10, [(4, 9)])
   var messages = List<Text>()
   pool.add_user("ann", 0, 0) catch problem { messages.push("{problem}") }
   pool.set_guarantee("bob", 0) catch problem { messages.push("{problem}") }
@@ -127,14 +118,12 @@ test "each refusal's message says what was wrong, and names the user" {
 
 test "the average credit rounds down, and an empty pool has none" {
   expect Pool.new(5).average_credit() is none
-  var pool = pool_of(5, ["a"], 0, 2)
-  pool.add_user("b", 0, 7)
+  var pool = pool_of(5, [(0, 2), (0, 7)])
   expect pool.average_credit() == 4
 }
 
 test "the average follows rounds, additions and removals, but not a refused call" {
-  var pool = pool_of(10, ["ann"], 2, 10)
-  pool.add_user("bob", 2, 5)
+  var pool = pool_of(10, [(2, 10), (2, 5)])
   expect pool.average_credit() == 7
   expect pool.add_user("cat", 7, 99) fails :overcommitted
   expect pool.average_credit() == 7
@@ -157,16 +146,17 @@ test "the average of the largest credits doesn't overflow, and rounds down" {
 }
 
 test "a removal frees the guarantee, and keeps the others in order" {
-  var pool = pool_of(6, ["a", "b", "c"], 2, 5)
+  var pool = pool_of(6, [(2, 5), (2, 5), (2, 5)])
   expect pool.set_capacity(4) fails :overcommitted
-  expect pool.remove_user("a").credit == 5
-  expect pool.remove_user("a") fails :unknown_user("a")
+  expect pool.remove_user("ann").credit == 5
+  expect pool.remove_user("ann") fails :unknown_user("ann")
   pool.set_capacity(4)
-  expect pool.accounts.keys() == ["b", "c"]
+  expect pool.accounts.keys() == ["bob", "cat"]
 }
 
 test "after users leave, return and change, ties still go to whoever was added first" {
-  var pool = pool_of(6, ["f", "e", "d", "c", "b", "a"], 1, 9)
+  var pool = Pool.new(6)
+  for name in ["f", "e", "d", "c", "b", "a"] { pool.add_user(name, guarantee: 1, credit: 9) }
   _ = pool.remove_user("e")
   _ = pool.remove_user("c")
   pool.add_user("e", 0, 9)
@@ -181,10 +171,10 @@ test "after users leave, return and change, ties still go to whoever was added f
 }
 
 test "a user who leaves and returns has a new account" {
-  var pool = pool_of(10, ["a", "b"], 4, 9)
-  _ = pool.run_round(Map.of_pairs([("b", 10)]))
-  expect pool.remove_user("a").credit == 14
-  pool.add_user("a", 1, 2)
-  expect pool.accounts["a"]
+  var pool = pool_of(10, [(4, 9), (4, 9)])
+  _ = pool.run_round(Map.of_pairs([("bob", 10)]))
+  expect pool.remove_user("ann").credit == 14
+  pool.add_user("ann", 1, 2)
+  expect pool.accounts["ann"]
     == Account { guarantee: 1, credit: 2, opening_credit: 2, totals: Totals {} }
 }

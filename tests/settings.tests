@@ -1,29 +1,11 @@
 // Worked examples of the settings, through a pool and through `divide`.
 
-import fairshares { Credit, Pool, Request, Settings, Share, Totals, Units, divide, max_credit }
-
-const names: List<Text> = ["ann", "bob", "cat", "dan"]
-
-// Runs one round for users with these guarantees, credits and demands. A pool has to give the same
-// shares as a caller who stores the credits would get.
-fn round(capacity: Units, settings: Settings, users: [(Units, Credit, Units)]) -> List<Share> {
-  var pool = Pool.new(capacity), demands = Map<Text, Units>(), requests = List<Request>()
-  pool.set_memory(settings.memory)
-  pool.set_gives_leftovers(settings.gives_leftovers)
-  for at, (guarantee, credit, demand) in users {
-    pool.add_user(names[at], guarantee, credit)
-    demands[names[at]] = demand
-    requests.push(Request { guarantee, credit, demand })
-  }
-
-  shares = divide(capacity, requests, settings)
-  expect pool.run_round(demands).values() == shares
-  shares
-}
+import fairshares { Pool, Settings, Share, Totals, Units, max_credit }
+import ./helpers { divide_both_ways, nothing, pool_of, round }
 
 test "leftovers are split equally, up to each demand, and earn the lender nothing" {
   settings = Settings { gives_leftovers: true }
-  expect round(12, settings, [(2, 0, 3), (2, 0, 9), (2, 2, 9), (6, 7, 0)]) == [
+  expect divide_both_ways(12, settings, [(2, 0, 3), (2, 0, 9), (2, 2, 9), (6, 7, 0)]) == [
     Share { units: 3, afresh: 3, free: 1, allowance: 0, earned: 0, spent: 0, credit: 0 },
     Share { units: 4, afresh: 5, free: 2, allowance: 0, earned: 0, spent: 0, credit: 0 },
     Share { units: 5, afresh: 4, free: 1, allowance: 0, earned: 0, spent: 2, credit: 0 },
@@ -48,31 +30,28 @@ test "one busy user among nine dormant ones gets everything, while leftovers are
 
 test "the largest capacity can all be given away" {
   most = Int.max_value()
-  shares =
-    round(most, Settings { gives_leftovers: true }, [(most, 0, 0), (0, 0, most), (0, 0, most)])
+  settings = Settings { gives_leftovers: true }
+  shares = divide_both_ways(most, settings, [(most, 0, 0), (0, 0, most), (0, 0, most)])
   expect shares.map(share => Int(share.free)) == [0, most / 2 + 1, most / 2]
 }
 
-const nothing = Share { units: 0, afresh: 0, allowance: 0, earned: 0, spent: 0, credit: 0 }
-
 test "credit fades even if nobody asks for anything, until the memory is turned off" {
-  var pool = Pool.new(9)
-  for at, credit in [0, 25, 80] { pool.add_user(names[at], 3, credit) }
+  var pool = pool_of(9, [(3, 0), (3, 25), (3, 80)])
   pool.set_memory(10)
-  expect pool.run_round(Map()).values() == [
+  expect round(edit pool, []) == [
     Share { ..nothing, fading: 3, credit: 3 },
     Share { ..nothing, fading: 1, credit: 26 },
     Share { ..nothing, fading: -4, credit: 76 },
   ]
 
   pool.set_memory(none)
-  expect pool.run_round(Map()).values() == [3, 26, 76].map(credit => Share { ..nothing, credit })
+  expect round(edit pool, []) == [3, 26, 76].map(credit => Share { ..nothing, credit })
   expect pool.accounts.map((_, account) => account.totals)
     == [3, 1, -4].map(fading => Totals { fading })
 }
 
 test "a memory of one levels the balances, and whoever wins the odd credit borrows first" {
-  expect round(3, Settings { memory: 1 }, [(1, 0, 2), (1, 5, 2), (1, 5, 0)]) == [
+  expect divide_both_ways(3, Settings { memory: 1 }, [(1, 0, 2), (1, 5, 2), (1, 5, 0)]) == [
     Share { ..nothing, units: 1, afresh: 2, fading: 3, credit: 3 },
     Share { ..nothing, units: 2, afresh: 1, fading: -1, spent: 1, credit: 3 },
     Share { ..nothing, fading: -2, earned: 1, credit: 4 },
@@ -80,13 +59,13 @@ test "a memory of one levels the balances, and whoever wins the odd credit borro
 }
 
 test "lenders are paid in the order of their faded balances" {
-  shares = round(4, Settings { memory: 1 }, [(2, 9, 0), (2, 0, 0), (0, 0, 1)])
+  shares = divide_both_ways(4, Settings { memory: 1 }, [(2, 9, 0), (2, 0, 0), (0, 0, 1)])
   expect shares.map(share => Int(share.earned)) == [1, 0, 0]
 }
 
 test "credit fades before the allowance, and nothing is free while it can be paid for" {
   settings = Settings { memory: 3, gives_leftovers: true }
-  expect round(10, settings, [(2, 0, 8), (2, 6, 8), (2, 30, 0)]) == [
+  expect divide_both_ways(10, settings, [(2, 0, 8), (2, 6, 8), (2, 30, 0)]) == [
     Share { units: 3, afresh: 5, fading: 4, allowance: 2, earned: 0, spent: 1, credit: 5 },
     Share { units: 7, afresh: 5, fading: 2, allowance: 2, earned: 0, spent: 5, credit: 5 },
     Share { units: 0, afresh: 0, fading: -6, allowance: 2, earned: 2, spent: 0, credit: 28 },
@@ -94,22 +73,19 @@ test "credit fades before the allowance, and nothing is free while it can be pai
 }
 
 test "the totals carry on while the settings change between rounds" {
-  var pool = Pool.new(10)
-  pool.add_user("ann", 5, 0)
-  pool.add_user("bob", 5, 40)
-  demands = Map<Text, Units>.of_pairs([("ann", 10), ("bob", 0)])
+  var pool = pool_of(10, [(5, 0), (5, 40)])
   ann = Share { ..nothing, units: 7, afresh: 10, fading: 2, spent: 2 }
   bob = Share { ..nothing, fading: -2, earned: 2, credit: 40 }
 
   pool.set_memory(10)
-  expect pool.run_round(demands).values() == [ann, bob]
+  expect round(edit pool, [10, 0]) == [ann, bob]
 
   pool.set_gives_leftovers(true)
-  expect pool.run_round(demands).values() == [Share { ..ann, units: 10, free: 3 }, bob]
+  expect round(edit pool, [10, 0]) == [Share { ..ann, units: 10, free: 3 }, bob]
 
   pool.set_memory(none)
   pool.set_gives_leftovers(false)
-  expect pool.run_round(demands).values()
+  expect round(edit pool, [10, 0])
     == [Share { ..nothing, units: 5, afresh: 10 }, Share { ..nothing, credit: 40 }]
   expect pool.accounts["ann"].totals
     == Totals { units: 22, afresh: 30, free: 3, fading: 4, spent: 4 }
@@ -120,25 +96,23 @@ test "fading is exact at the limit on credit, and the allowance can still be for
   quarter: i128 = 2_500_000_000_000_000_000_000_000_000
   ann = Share { ..nothing, allowance: 3 }
   bob = Share { ..ann, units: 2, afresh: 2 }
-  expect round(10, Settings { memory: 2 }, [(2, max_credit, 0), (2, 0, 2)]) == [
+  expect divide_both_ways(10, Settings { memory: 2 }, [(2, max_credit, 0), (2, 0, 2)]) == [
     Share { ..ann, fading: -quarter, credit: 3 * quarter + 3 },
     Share { ..bob, fading: quarter, credit: quarter + 3 },
   ]
 
-  expect round(10, Settings { memory: 2 }, [(2, max_credit, 0), (2, max_credit, 2)]) == [
+  expect divide_both_ways(10, Settings { memory: 2 }, [(2, max_credit, 0), (2, max_credit, 2)]) == [
     Share { ..ann, forfeited: 3, credit: max_credit },
     Share { ..bob, forfeited: 3, credit: max_credit },
   ]
 }
 
 test "with both settings on, a round with no users gives no shares" {
-  expect round(10, Settings { memory: 3, gives_leftovers: true }, []) == []
+  expect divide_both_ways(10, Settings { memory: 3, gives_leftovers: true }, []) == []
 }
 
 test "both settings start off, and changing one leaves the other and the accounts alone" {
-  var pool = Pool.new(10)
-  pool.add_user("ann", 2, 0)
-  pool.add_user("bob", 2, 40)
+  var pool = pool_of(10, [(2, 0), (2, 40)])
   before = copy pool.accounts
   expect pool.settings == Settings { memory: none, gives_leftovers: false }
 
