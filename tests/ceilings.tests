@@ -1,7 +1,7 @@
 // Worked examples of ceilings.
 
-import fairshares { Account, Share, Units }
-import ./helpers { nothing, pool_of, round }
+import fairshares { Account, Memory, Share, Units }
+import ./helpers { nothing, pool_of, round, units }
 
 test "a ceiling leaves the rest to a poorer user, until it's raised or taken away" {
   var pool = pool_of(12, [(4, 20), (4, 5), (4, 0)])
@@ -116,4 +116,37 @@ test "a ceiling outlasts a guarantee that's raised above it for a while" {
 
   pool.set_guarantee("ann", 0)
   expect round(edit pool, [9])[0].units == ceiling
+}
+
+test "a ceiling leaves the other user more from the start, but the lead lasts longer" {
+  (ceiling, anns_units, rounds) = each((Units.of(6), 4, 182), (none, 2, 93))
+  var pool = pool_of(10, [(2, 0), (2, 0)])
+  pool.set_memory(100)
+  pool.set_gives_leftovers(true)
+  for _ in 0..365 { _ = round(edit pool, [10]) }
+
+  pool.set_ceiling("bob", ceiling)
+  for _ in 0..rounds {
+    expect units(round(edit pool, [10, 10])) == [anns_units, 10 - anns_units]
+  }
+
+  expect round(edit pool, [10, 10])[0].units > anns_units
+}
+
+test "a ceiling builds a lead, which a memory limits" {
+  (memory, lead) = each((Memory.of(30), 120), (none, 730))
+  var pool = pool_of(10, [(2, 0), (2, 0)])
+  pool.set_memory(memory)
+  pool.set_gives_leftovers(each(false, true))
+  pool.set_ceiling("bob", 3)
+  for _ in 0..365 { _ = round(edit pool, [10, 10]) }
+  expect pool.accounts["bob"].credit - pool.accounts["ann"].credit == lead
+}
+
+test "what a ceiling frees stays idle though another user wants it, unless it's given away" {
+  (gives_leftovers, anns_units) = each((false, 5), (true, 8))
+  var pool = pool_of(10, [(2, 0), (2, 0)])
+  pool.set_gives_leftovers(gives_leftovers)
+  pool.set_ceiling("bob", 2)
+  for _ in 0..10 { expect units(round(edit pool, [10, 10])) == [anns_units, 2] }
 }

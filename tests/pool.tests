@@ -1,3 +1,5 @@
+// Worked examples of a pool's rounds, accounts, refusals, average and order.
+
 import fairshares { Account, Pool, Totals, Units, max_credit }
 import ./helpers { pool_of, round, units }
 

@@ -1,7 +1,27 @@
-// Checks the README's advice on a latecomer's opening credit.
+// Checks the README's advice on opening credit, for a pool's first users and for latecomers.
 
-import fairshares { Pool, Units }
+import fairshares { Pool, Units, max_credit }
 import ./helpers { pool_of, round, units }
+
+test "if the lender keeps all the credit or leaves with it, it takes an allowance to borrow" {
+  var pool = pool_of(9, [(3, 5), (3, 5), (3, 5)])
+  for _ in 0..10 { _ = round(edit pool, [9, 9]) }
+  expect round(edit pool, [9])[0].units == 3
+  expect pool.remove_user("cat").credit == 15
+
+  pool.set_capacity(6)
+  for _ in 0..10 { expect round(edit pool, [9])[0].units == 3 }
+
+  pool.set_capacity(7)
+  expect round(edit pool, [9])[0].units == 4
+}
+
+test "if users open at the limit on credit, the first wins every round" {
+  (credit, anns_units) = each((max_credit, 1000), (1_000_000, 500))
+  var pool = pool_of(1, [(0, credit), (0, credit)])
+  for _ in 0..1000 { _ = round(edit pool, [1, 1]) }
+  expect pool.accounts.map((_, account) => account.totals.units) == [anns_units, 1000 - anns_units]
+}
 
 // This is the README's example.
 fn add_latecomers(edit pool: Pool, names: [Str], guarantee: Units) {

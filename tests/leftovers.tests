@@ -1,10 +1,42 @@
-// Worked examples of who gets the free units that can't be split equally.
+// Worked examples of giving leftovers away, and of who gets the units that can't be split equally.
 
-import fairshares { Credit, Share, Units }
-import ./helpers { nothing, pool_of, round }
+import fairshares { Credit, Pool, Settings, Share, Totals, Units }
+import ./helpers { divide_both_ways, nothing, pool_of, round }
 
 fn all_free(units: Units, afresh: Units) -> Share {
   Share { ..nothing, units, free: units, afresh }
+}
+
+test "leftovers are split equally, up to each demand, and earn the lender nothing" {
+  settings = Settings { gives_leftovers: true }
+  expect divide_both_ways(12, settings, [(2, 0, 3), (2, 0, 9), (2, 2, 9), (6, 7, 0)]) == [
+    Share { units: 3, afresh: 3, free: 1, allowance: 0, earned: 0, spent: 0, credit: 0 },
+    Share { units: 4, afresh: 5, free: 2, allowance: 0, earned: 0, spent: 0, credit: 0 },
+    Share { units: 5, afresh: 4, free: 1, allowance: 0, earned: 0, spent: 2, credit: 0 },
+    Share { units: 0, afresh: 0, free: 0, allowance: 0, earned: 2, spent: 0, credit: 9 },
+  ]
+}
+
+test "one busy user among nine dormant ones gets everything, while leftovers are given away" {
+  var pool = Pool.new(100)
+  for user in 0..10 { pool.add_user("user {user}", guarantee: 2, credit: 0) }
+  demands = Map<Text, Units>.of_pairs([("user 9", 100)])
+  expect pool.run_round(demands)["user 9"].units == 10
+
+  pool.set_gives_leftovers(true)
+  for _ in 0..3 { expect pool.run_round(demands)["user 9"].units == 100 }
+
+  pool.set_gives_leftovers(false)
+  expect pool.run_round(demands)["user 9"].units == 10
+  expect pool.accounts["user 9"].totals
+    == Totals { units: 320, afresh: 500, free: 270, allowance: 40, spent: 40 }
+}
+
+test "the largest capacity can all be given away" {
+  most = Int.max_value()
+  settings = Settings { gives_leftovers: true }
+  shares = divide_both_ways(most, settings, [(most, 0, 0), (0, 0, most), (0, 0, most)])
+  expect shares.map(share => Int(share.free)) == [0, most / 2 + 1, most / 2]
 }
 
 test "two users take turns at one free unit, though afresh it's always the first's" {
