@@ -1,6 +1,7 @@
 // Checks the README's advice on opening credit, for a pool's first users and for latecomers.
 
 import fairshares { Pool, Units, max_credit }
+import ../demo/latecomers { add_latecomers }
 import ./helpers { pool_of, round, units }
 
 test "if the lender keeps all the credit or leaves with it, it takes an allowance to borrow" {
@@ -21,12 +22,6 @@ test "if users open at the limit on credit, the first wins every round" {
   var pool = pool_of(1, [(0, credit), (0, credit)])
   for _ in 0..1000 { _ = round(edit pool, [1, 1]) }
   expect pool.accounts.map((_, account) => account.totals.units) == [anns_units, 1000 - anns_units]
-}
-
-// This is the README's example.
-fn add_latecomers(edit pool: Pool, names: [Str], guarantee: Units) {
-  lowest = pool.accounts.map((_, account) => account.credit).min() else 10
-  for name in names { pool.add_user(name, guarantee, credit: lowest) }
 }
 
 test "a batch opens with the lowest balance, or with the usual credit in an empty pool" {
