@@ -1,8 +1,8 @@
-// Adds latecomers to a pool of a million users, and then changes them, reading the average credit
-// all along. Any call that visited every user would take minutes here.
+// Times the calls that should be as quick in a pool of a million users as in a small one: adding a
+// user, reading the average, and each kind of change. One that visited everyone would take minutes.
 import fairshares { Credit, Pool }
 
-const latecomers = 20_000
+const steps = 20_000
 
 fn main() {
   var pool = Pool.new(10_000_000)
@@ -10,13 +10,13 @@ fn main() {
 
   within_a_second("additions", at => {
     credit = checked_average(pool)
-    pool.add_user("latecomer {at}", guarantee: 1, credit: credit)
+    pool.add_user("new user {at}", guarantee: 1, credit: credit)
   })
 
   within_a_second("changes", at => {
     match at % 5 {
-      0 => pool.set_guarantee("latecomer {at}", 2)
-      1 => pool.set_ceiling("latecomer {at}", 3)
+      0 => pool.set_guarantee("new user {at}", 2)
+      1 => pool.set_ceiling("new user {at}", 3)
       2 => pool.set_capacity(pool.capacity + 1)
       3 => pool.set_memory(at)
       else => pool.set_gives_leftovers(at % 2 == 0)
@@ -32,13 +32,12 @@ fn checked_average(pool: Pool) -> Credit {
   credit
 }
 
-// Takes one step for each latecomer.
 fn within_a_second<E>(what: Str, step: fn(Int) fails E) fails E {
   start = Clock.monotonic()
-  for at in 0..latecomers {
+  for at in 0..steps {
     step(at)
     if Clock.monotonic() - start >= 1s { panic("only {at} {what} were made in a second") }
   }
 
-  Console.print("{latecomers} {what} took {Clock.monotonic() - start}")
+  Console.print("{steps} {what} took {Clock.monotonic() - start}")
 }
