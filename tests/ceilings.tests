@@ -73,6 +73,16 @@ test "a ceiling that the demand doesn't exceed is as good as none" {
   ]
 }
 
+test "a user with a ceiling of zero gets nothing, but still fades and gets the allowance" {
+  var pool = pool_of(6, [(0, 10), (0, 0)])
+  pool.set_memory(2)
+  pool.set_ceiling("ann", 0)
+  expect round(edit pool, [6, 6]) == [
+    Share { ..nothing, fading: -2, allowance: 3, credit: 11 },
+    Share { ..nothing, units: 5, afresh: 6, fading: 2, allowance: 3, spent: 5 },
+  ]
+}
+
 test "an unknown user's ceiling can't be set or taken away" {
   var pool = pool_of(10, [(2, 10)])
   pool.set_ceiling("ann", 6)

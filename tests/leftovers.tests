@@ -1,7 +1,7 @@
 // Worked examples of giving leftovers away, and of who gets the units that can't be split equally.
 
 import fairshares { Credit, Pool, Settings, Share, Totals, Units }
-import ./helpers { divide_both_ways, nothing, pool_of, round }
+import ./helpers { divide_both_ways, nothing, pool_of, round, units }
 
 fn all_free(units: Units, afresh: Units) -> Share {
   Share { ..nothing, units, free: units, afresh }
@@ -73,6 +73,21 @@ test "earlier free units decide only the odd ones, and never lift a ceiling" {
   pool.set_capacity(4)
   expect round(edit pool, [9, 9, 9, 0])
     == [all_free(1, afresh: 2), all_free(2, afresh: 1), all_free(1, afresh: 1), nothing]
+}
+
+test "paid units don't count as free, and the counts are kept while leftovers are off" {
+  var pool = pool_of(3, [(0, 3), (0, 0), (3, 0)])
+  pool.set_gives_leftovers(true)
+  expect round(edit pool, [3, 0, 0])[0] == Share { ..nothing, units: 3, afresh: 3, spent: 3 }
+
+  shares = round(edit pool, [9, 9, 0])
+  expect units(shares) == [2, 1, 0] and shares.all(share => share.free == share.units)
+
+  pool.set_gives_leftovers(false)
+  expect units(round(edit pool, [9, 9, 0])) == [0, 0, 0]
+
+  pool.set_gives_leftovers(true)
+  expect units(round(edit pool, [9, 9, 0])) == [1, 2, 0]
 }
 
 test "a user who comes back counts from zero, and wins the odd unit until they've caught up" {

@@ -1,7 +1,7 @@
 // Worked examples of a pool's rounds, accounts, refusals, average and order.
 
 import fairshares { Account, Pool, Totals, Units, max_credit }
-import ./helpers { pool_of, round, units }
+import ./helpers { credits, pool_of, round, units }
 
 test "over five uneven rounds, memory evens out what fresh divisions don't" {
   var pool = pool_of(6, [(1, 6), (1, 6), (1, 6)])
@@ -93,6 +93,25 @@ test "raising the capacity doesn't cost anyone their guarantee" {
   expect pool.run_round(Map.of_pairs([("ann", 4)]))["ann"].units == 4
 }
 
+test "a guarantee that's taken away goes to the allowance, and earns its user nothing more" {
+  var pool = pool_of(10, [(4, 0), (4, 0)])
+  before = round(edit pool, [10, 0])
+  expect before.all(share => share.allowance == 1)
+  expect units(before) == [5, 0] and credits(before) == [0, 2]
+
+  pool.set_guarantee("bob", 0)
+  after = round(edit pool, [10, 0])
+  expect after.all(share => share.allowance == 3) and after[1].earned == 0
+  expect units(after) == [7, 0] and credits(after) == [0, 5]
+}
+
+test "names that differ by case or a space are different users, and a name may be empty" {
+  var pool = Pool.new(4)
+  for name in ["ann", "Ann", "ann ", ""] { pool.add_user(name, guarantee: 1, credit: 2) }
+  shares = pool.run_round(Map.of_pairs([("Ann", 4)])).values()
+  expect units(shares) == [0, 3, 0, 0] and credits(shares) == [3, 0, 3, 2]
+}
+
 test "a call with two things wrong is refused for the name" {
   var pool = pool_of(10, [(4, 9)])
   expect pool.add_user("ann", 11, 0) fails :name_taken("ann")
@@ -137,6 +156,14 @@ test "the average follows rounds, additions and removals, but not a refused call
   expect pool.average_credit() == 21
   for name in ["ann", "cat"] { _ = pool.remove_user(name) }
   expect pool.average_credit() is none
+}
+
+test "the average leaves out credit that was forfeited" {
+  var pool = pool_of(4, [(0, max_credit - 1), (0, 0)])
+  expect round(edit pool, [])[0].forfeited == 1
+  expect pool.average_credit() == max_credit / 2 + 1
+  _ = pool.remove_user("ann")
+  expect pool.average_credit() == 2
 }
 
 test "the average of the largest credits doesn't overflow, and rounds down" {
