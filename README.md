@@ -208,8 +208,8 @@ and credits up to 10^28. Each removal visits every user, which took about 25 ms 
 million, so removing thousands of them takes minutes.
 
 ## What's proved
-For every round whose guarantees fit the capacity, under any settings (rules.stet and laws.stet have
-the exact wording):
+For every round whose guarantees fit the capacity, under any settings (round_rules.stet and
+round_laws.stet have the exact wording):
 - Everyone gets at least the lesser of their demand and their guarantee, and no more than their
   demand. The allocations add up to no more than the capacity.
 - Capacity is idle only if everyone is either satisfied or out of credit. With leftovers given away,
@@ -237,7 +237,7 @@ the exact wording):
 
 If the guarantees don't fit, `divide` fails with `:overcommitted`. It never panics or hangs.
 
-For a pool:
+For a pool (pool_rules.stet and the claims in pool.stet have the exact wording):
 - A round follows all the rules above, once each demand has been cut to the user's ceiling (but
   never to below their guarantee). So capacity can be idle while a user at their ceiling asks for
   more. Each user's `earlier_free` is their `totals.free`.
@@ -247,7 +247,7 @@ For a pool:
   guarantee is above it. Then they can get up to their guarantee, and no more.
 - Nobody gets more free units than a user who still wants more, is below their ceiling, and has had
   fewer free units since they were added.
-- A ceiling that the user's demand doesn't exceed changes nobody's share (proved.stet).
+- A ceiling that the user's demand doesn't exceed changes nobody's share.
 - A user's credit always equals their opening credit, plus all fading, allowances and earnings, less
   all that they've spent or forfeited. The guarantees never exceed the capacity.
 - A call is refused exactly when a name is taken or unknown, or the guarantees would exceed the

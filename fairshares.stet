@@ -7,7 +7,7 @@ pub module
 must only panic explicitly
 must terminate
 
-part pool, rules, laws
+part round_rules, round_laws, pool, pool_rules
 
 import ./amounts
 import ./fading { fade }

@@ -3,15 +3,6 @@
 
 part of fairshares
 
-// If the guarantees fit, then nobody's credit or demand can cost me mine.
-pub proof fn guarantees_are_always_met(capacity: Units, requests: [Request]) {
-  claim every settings: Settings {
-    if unguaranteed(capacity, requests) >= 0 {
-      divide(capacity, requests, settings) returns shares and meets_guarantees(requests, shares)
-    }
-  }
-}
-
 // If the users' credit could shrink as a whole, it would run out, and leave capacity idle for good.
 // So it only shrinks by what's forfeited, which takes a balance of max_credit.
 pub proof fn credit_never_drains(capacity: Units, requests: [Request]) {
@@ -83,11 +74,4 @@ pub proof fn afresh_ignores_settings(capacity: Units, requests: [Request], setti
       and divide(capacity, requests, settings) returns shares {
     every i, share in shares { share.afresh == plain[i].afresh }
   }
-}
-
-// Pools are equal just when they're alike in every way, so no call can tell equal ones apart.
-pub proof fn equal_pools_are_identical(pool: Pool, other: Pool) {
-  claim (pool == other) == identical(pool, other)
-
-  maps_go_by_entries()
 }
