@@ -11,7 +11,7 @@ part round_rules, round_laws, pool, pool_rules
 
 import ./amounts
 import ./fading { fade }
-import ./water { Vessel, fill, fill_ranked }
+import ./water { Vessel, fill }
 
 pub type Units = amounts.Units
 pub type TotalUnits = amounts.TotalUnits
@@ -118,7 +118,7 @@ pub fn divide(capacity: Units, requests: [Request], settings: Settings = Setting
       List.filled_by(requests.size, i => Vessel { floor: 0, room: requests[i].excess() - spent[i] })
     prove unmet.sum(vessel => vessel.room)
       == requests.sum(request => request.demand) - (capacity - spare) - spent.sum()
-    fill_ranked(unmet, requests.map(request => i128(request.earlier_free)), spare - spent.sum())
+    fill(unmet, spare - spent.sum(), ranks: requests.map(request => i128(request.earlier_free)))
   } else {
     List<Units>.filled(requests.size, 0)
   }

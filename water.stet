@@ -7,9 +7,12 @@ pub type Height = i128 where -max_credit <= it <= max_credit
 
 pub data Vessel { floor: Height, room: Units }
 
-// Returns how much of the amount each vessel gets, with ties going to the earlier one. It searches
-// for the final level instead of pouring unit by unit, so a large amount takes little longer.
-pub fn fill(vessels: [Vessel], amount: Units) -> List<Units> {
+// Returns how much of the amount each vessel gets. A tie goes to the vessel with the lowest rank,
+// if there are ranks, and then to the earlier one. It searches for the final level instead of
+// pouring unit by unit, so a large amount takes little longer.
+pub fn fill(vessels: [Vessel], amount: Units, ranks: [i128] = []) -> List<Units> {
+  require ranks.is_empty() or ranks.size == vessels.size
+
   claim result.size == vessels.size
   claim every i, vessel in vessels { result[i] <= vessel.room }
   claim result.sum() == min(amount, vessels.sum(vessel => vessel.room))
@@ -18,48 +21,8 @@ pub fn fill(vessels: [Vessel], amount: Units) -> List<Units> {
   claim every i, served in vessels {
     every j, waiting in vessels {
       if result[i] > 0 and result[j] < waiting.room {
-        goes_first(served.floor + result[i] - 1, i, waiting.floor + result[j], j)
-      }
-    }
-  }
-
-  level = level_reached(vessels, amount) else return vessels.map(vessel => vessel.room)
-
-  // What's left is too little to raise every vessel by one more.
-  var left = amount - volume(vessels, level), depths = List<Units>()
-  for at, vessel in vessels {
-    invariant depths.size == at and left >= 0
-    invariant depths.sum() + left + volume_of(vessels[at..], level) == amount
-    invariant left <= volume_of(vessels[at..], level + 1) - volume_of(vessels[at..], level)
-    invariant every i in 0..at {
-      depths[i] == vessels[i].depth_at(level) or depths[i] == vessels[i].depth_at(level + 1)
-    }
-
-    invariant every j in 0..at {
-      if depths[j] < vessels[j].depth_at(level + 1) {
-        left == 0 and every i in j..at { depths[i] == vessels[i].depth_at(level) }
-      }
-    }
-
-    depth = vessel.depth_at(if left > 0 { level + 1 } else { level })
-    left -= depth - vessel.depth_at(level)
-    depths.push(depth)
-  }
-
-  depths
-}
-
-// Like fill, but a tie goes to the vessel with the lowest rank, and only then to the earlier one.
-pub fn fill_ranked(vessels: [Vessel], ranks: [i128], amount: Units) -> List<Units> {
-  require ranks.size == vessels.size
-
-  claim result.size == vessels.size
-  claim every i, vessel in vessels { result[i] <= vessel.room }
-  claim result.sum() == min(amount, vessels.sum(vessel => vessel.room))
-  claim every i, served in vessels {
-    every j, waiting in vessels {
-      if result[i] > 0 and result[j] < waiting.room {
-        (served.floor + result[i] - 1, ranks[i], i) < (waiting.floor + result[j], ranks[j], j)
+        (served.floor + result[i] - 1, rank(ranks, i), i)
+          < (waiting.floor + result[j], rank(ranks, j), j)
       }
     }
   }
@@ -67,9 +30,9 @@ pub fn fill_ranked(vessels: [Vessel], ranks: [i128], amount: Units) -> List<Unit
   level = level_reached(vessels, amount) else return vessels.map(vessel => vessel.room)
 
   // What's left is too little for all the vessels that tie for the next unit.
-  left = Int(amount - volume(vessels, level))
-  tied = tied_at(vessels, ranks, level)
   var depths = vessels.map(vessel => vessel.depth_at(level))
+  left = amount - depths.sum()
+  tied = tied_at(vessels, ranks, level)
   for at in 0..left {
     invariant depths.size == vessels.size and depths.sum() == volume_of(vessels, level) + at
     invariant every i, vessel in vessels {
@@ -84,9 +47,10 @@ pub fn fill_ranked(vessels: [Vessel], ranks: [i128], amount: Units) -> List<Unit
   depths
 }
 
-// Returns the positions of the vessels that would rise from this level, in order of rank.
+// Returns the positions of the vessels that would rise from this level, with the winners of a tie
+// first.
 fn tied_at(vessels: [Vessel], ranks: [i128], level: Level) -> List<Int> {
-  require ranks.size == vessels.size
+  require ranks.is_empty() or ranks.size == vessels.size
 
   claim result.size == volume_of(vessels, level + 1) - volume_of(vessels, level)
   claim every i in result { 0 <= i < vessels.size and vessels[i].rises_from(level) }
@@ -96,26 +60,36 @@ fn tied_at(vessels: [Vessel], ranks: [i128], level: Level) -> List<Int> {
 
   claim every at, i in result {
     every later, j in result {
-      if at < later { (ranks[i], i) < (ranks[j], j) }
+      if at < later { (rank(ranks, i), i) < (rank(ranks, j), j) }
     }
   }
 
-  var tied = List<(i128, Int)>()
+  var tied = List<Int>()
   for at, vessel in vessels {
-    invariant every entry in tied {
-      0 <= entry.1 < at and entry.0 == ranks[entry.1] and vessels[entry.1].rises_from(level)
-    }
-
+    invariant every i in tied { 0 <= i < at and vessels[i].rises_from(level) }
     invariant every i in 0..at {
-      if vessels[i].rises_from(level) { tied.has((ranks[i], i)) }
+      if vessels[i].rises_from(level) { tied.has(i) }
     }
 
-    if vessel.rises_from(level) { tied.push((ranks[at], at)) }
+    invariant every a, i in tied {
+      every b, j in tied {
+        if a < b { i < j }
+      }
+    }
+
+    if vessel.rises_from(level) { tied.push(at) }
   }
 
-  tied.sort()
-  prove tied.all_distinct(entry => entry.1)
-  tied.map(entry => entry.1)
+  if ranks.is_empty() { return tied }
+
+  // A key that looked up `ranks` during the sort would make the proofs assume more about std.
+  var ranked = tied.map(i => (ranks[i], i))
+  ranked.sort()
+
+  // Sorting neither loses nor repeats a position.
+  prove every i in tied { ranked.has((ranks[i], i)) }
+  prove ranked.all_distinct(entry => entry.1)
+  ranked.map(entry => entry.1)
 }
 
 // Wide enough for the brim of any vessel.
@@ -169,6 +143,4 @@ spec fn volume_of(vessels: [Vessel], level: Int) -> Int {
   vessels.sum(vessel => max(0, min(level - vessel.floor, vessel.room)))
 }
 
-spec fn goes_first(height: Int, position: Int, other_height: Int, other_position: Int) -> Bool {
-  height < other_height or (height == other_height and position <= other_position)
-}
+spec fn rank(ranks: [i128], position: Int) -> Int { ranks.get(position) else 0 }
