@@ -7,7 +7,7 @@ pub module
 must only panic explicitly
 must terminate
 
-part round_rules, round_laws, pool, pool_rules
+part round_steps, round_rules, round_laws, pool, pool_rules
 
 import ./amounts
 import ./fading { fade }
@@ -62,6 +62,8 @@ Problem is Shown {
 
 // Divides one round's capacity, and returns a share for each request, in the same order. This is
 // for callers who store the credits themselves. A Pool remembers them for you.
+//
+// Its steps are numbered as in the README, and their helpers are in round_steps.stet.
 pub fn divide(capacity: Units, requests: [Request], settings: Settings = Settings {}) -> List<Share>
     fails Problem {
   claim never panics
@@ -84,54 +86,44 @@ pub fn divide(capacity: Units, requests: [Request], settings: Settings = Setting
   if guaranteed > capacity { fail :overcommitted }
   if requests.is_empty() { return [] }
 
-  faded: [Request] = if settings.memory is some(memory) {
-    prove requests.map(request => request.credit).sum(credit => credit / memory)
-      == requests.sum(request => request.credit / memory)
-    after_fading(requests, memory)
-  } else {
-    requests
-  }
+  // 1. If there's a memory, credit fades.
+  credits = requests.map(request => request.credit)
+  faded = if settings.memory is some(memory) { fade(credits, memory) } else { credits }
 
-  // Fading changes nothing but credit. Saying so keeps the proof quick.
-  prove faded.size == requests.size and every i, request in requests {
-    faded[i].guarantee == request.guarantee and faded[i].demand == request.demand
-  }
-
-  prove faded.sum(request => request.credit) == requests.sum(request => request.credit)
-
-  // Rounding up treats everyone alike, and gives out enough to pay for every unit.
+  // 2. Everyone gets an allowance. Rounding it up gives out enough to pay for every unit.
   allowance: Units = (capacity - Int(guaranteed)).ceil_div(requests.size)
+
+  // 3. Everyone gets the units that they're assured of, and the rest are spare.
   spare = Units(capacity - requests.sum(request => i128(request.assured())))
-  borrowers = faded.map(request => request.as_borrower(allowance))
-  spent = fill(borrowers, spare)
 
-  // If anything is left over, then everyone has bought all that they could.
-  prove if spent.sum() < spare {
-    every i, borrower in borrowers { spent[i] == borrower.room }
-  }
+  // 4. The richest borrowers buy the spare units.
+  spent = lend(requests, faded, allowance, spare)
 
-  lenders = faded.map(request => request.as_lender())
-  earned = fill(lenders, spent.sum())
-  equal_parts = fill(requests.map(request => Vessel { floor: 0, room: request.excess() }), spare)
+  // 5. What they spend goes to the poorest lenders.
+  earned = reward_lenders(requests, faded, spent.sum())
+
+  // 6. What nobody could pay for may be given away.
   free = if settings.gives_leftovers {
-    unmet =
-      List.filled_by(requests.size, i => Vessel { floor: 0, room: requests[i].excess() - spent[i] })
-    prove unmet.sum(vessel => vessel.room)
-      == requests.sum(request => request.demand) - (capacity - spare) - spent.sum()
-    fill(unmet, spare - spent.sum(), ranks: requests.map(request => i128(request.earlier_free)))
+    give_away(requests, spent, leftovers: spare - spent.sum())
   } else {
     List<Units>.filled(requests.size, 0)
   }
 
+  // For comparison, the spare units are also split as if there were no credit.
+  equal_parts = split_afresh(requests, spare)
+
+  // Earnings are at most a guarantee, so with this, what's forfeited is at most the capacity.
+  prove allowance <= capacity - guaranteed
+
   shares = List.filled_by(requests.size, i => {
-    // Refusing a balance that's too large would cost everyone else their guarantee.
-    balance = faded[i].credit + allowance + earned[i] - spent[i]
+    // 7. Credit above the limit is forfeited. Refusing it would cost the others their guarantees.
+    balance = faded[i] + allowance + earned[i] - spent[i]
     credit = min(balance, max_credit)
     Share {
       units: requests[i].assured() + spent[i] + free[i],
       afresh: requests[i].assured() + equal_parts[i],
       free: free[i],
-      fading: faded[i].credit - requests[i].credit,
+      fading: faded[i] - requests[i].credit,
       allowance,
       earned: earned[i],
       spent: spent[i],
@@ -140,40 +132,11 @@ pub fn divide(capacity: Units, requests: [Request], settings: Settings = Setting
     }
   })
 
-  // Naming these totals keeps the proof quick.
+  // The rules add up the shares, and the steps add up their own lists. The totals are the same.
+  prove shares.sum(share => share.fading) == faded.sum() - requests.sum(request => request.credit)
   prove shares.sum(share => share.spent) == spent.sum()
   prove shares.sum(share => share.earned) == earned.sum()
   prove shares.sum(share => share.units) == capacity - spare + spent.sum() + free.sum()
   prove shares.sum(share => share.afresh) == capacity - spare + equal_parts.sum()
-  prove lenders.sum(lender => lender.room) == requests.sum(request => unused(request))
   shares
 }
-
-fn after_fading(requests: [Request], memory: Memory) -> List<Request> {
-  require not requests.is_empty()
-
-  claim result.size == requests.size
-  claim every i, request in requests {
-    result[i] == Request { ..request, credit: result[i].credit }
-  }
-
-  claim result.map(request => request.credit)
-    == fade(requests.map(request => request.credit), memory)
-
-  credits = fade(requests.map(request => request.credit), memory)
-  List.filled_by(requests.size, i => Request { ..requests[i], credit: credits[i] })
-}
-
-// The units that this user gets whatever the others do.
-fn Request.assured(self) -> Units { min(@demand, @guarantee) }
-
-fn Request.excess(self) -> Units { @demand - @assured() }
-
-// The richest borrower is lowest, and each unit that it pays for raises it by one. The floor can
-// leave out the allowance, since that's the same for everyone.
-fn Request.as_borrower(self, allowance: Units) -> Vessel {
-  Vessel { floor: -@credit, room: Int(min(i128(@excess()), @credit + allowance)) }
-}
-
-// The poorest lender is lowest, and each credit that it earns raises it by one.
-fn Request.as_lender(self) -> Vessel { Vessel { floor: @credit, room: @guarantee - @assured() } }

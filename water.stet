@@ -85,10 +85,6 @@ fn tied_at(vessels: [Vessel], ranks: [i128], level: Level) -> List<Int> {
   // A key that looked up `ranks` during the sort would make the proofs assume more about std.
   var ranked = tied.map(i => (ranks[i], i))
   ranked.sort()
-
-  // Sorting neither loses nor repeats a position.
-  prove every i in tied { ranked.has((ranks[i], i)) }
-  prove ranked.all_distinct(entry => entry.1)
   ranked.map(entry => entry.1)
 }
 
