@@ -84,9 +84,9 @@ among those who want more.
   `:overcommitted` if the guarantees would exceed the capacity.
 - **A number that's out of range panics.** `Units` is an Int, and `Credit` and `TotalUnits` are
   i128s. None may be negative, a `Credit` stops at `max_credit`, and a `Memory` is at least 1.
-- **Check a number from outside with `Units.of(n) else …`,** or with `Credit.of`, `TotalUnits.of` or
-  `Memory.of`. Without the `else`, a bad number becomes `none`, which takes a ceiling away or turns
-  the memory off.
+- **Check a number from outside with `Units.of(n) else …`,** or with `Credit.of`, `TotalUnits.of`
+  or `Memory.of`. Without the `else`, a bad number becomes `none`, which takes a ceiling away or
+  turns the memory off.
 - **A round's time grows with the number of users,** and only with the logarithm of the amounts. A
   million users with amounts in the trillions took about 0.4 s a round, or 0.7 s with both settings
   on and credits up to 10^28.
