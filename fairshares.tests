@@ -142,6 +142,21 @@ test "the odd free units go to the requests that have had the fewest, and then t
   expect units(divide(4, requests, settings)) == [1, 2, 1, 0]
 }
 
+test "an odd free unit goes to a later request that has had fewer, and costs no credit" {
+  shares = divide(
+    3,
+    [
+      Request { guarantee: 0, credit: 0, demand: 9, earlier_free: 4 },
+      Request { guarantee: 0, credit: 0, demand: 9, earlier_free: 1 },
+      Request { guarantee: 3, credit: 0, demand: 0, earlier_free: 0 },
+    ],
+    Settings { gives_leftovers: true },
+  )
+
+  expect units(shares) == [1, 2, 0] and shares.all(share => share.free == share.units)
+  expect credits(shares) == [0, 0, 0]
+}
+
 type Few = Int where 0 <= it <= 5
 
 // There's little credit and no allowance, so most of these rounds have leftovers, and many a tie.
