@@ -1,0 +1,68 @@
+#!/bin/sh
+# Adds the package to a new project with an empty cache, as a user would, and releases programs that
+# rely on its claims. The package's own proofs can pass while a caller's are weakened or refused.
+set -eu
+
+package=$PWD
+work=$(mktemp -d)
+trap 'rm -rf "$work"' EXIT
+export STET_CACHE="$work/cache"
+mkdir -p "$work/caller/src"
+cd "$work/caller"
+cp "$package/package.stet" .
+
+fail() {
+  cat "$work/said"
+  echo "FAILED: $1"
+  exit 1
+}
+
+# Releases the program on standard input. Its claims, and no others, have to be proved outright.
+expect_release() {
+  name=$1 claims=$2 output=$3
+  cat > src/main.stet
+  stet release > "$work/said" 2>&1 || fail "$name: the release was refused"
+  grep -q "^Proved  *$claims claims, in the source$" "$work/said" ||
+    fail "$name: the release should prove just its $claims claims, for every call"
+  if grep -q '^Assumed' "$work/said"; then fail "$name: the proof rests on an assumption"; fi
+  if grep -q 'a crash or a hang' out/main.report; then fail "$name: the report allows a crash"; fi
+  printed=$(out/main)
+  [ "$printed" = "$output" ] || fail "$name: the program printed $printed"
+}
+
+stet add "$package" local/fairshares > "$work/said" 2>&1 || fail "the package wasn't added"
+
+expect_release "one request" 3 7 <<'END'
+import local/fairshares { Request, Units, divide }
+
+fn units_for(capacity: Units, demand: Units) -> Int {
+  claim never panics
+  claim terminates
+  claim result <= demand
+
+  shares = divide(capacity, [Request { guarantee: 0, credit: 5, demand }]) catch _ { return 0 }
+  shares[0].units
+}
+
+fn main() { Console.print("{units_for(10, 7)}") }
+END
+
+expect_release "both settings" 3 7 <<'END'
+import local/fairshares { Request, Settings, Units, divide }
+
+fn units_for(capacity: Units, demand: Units) -> Int {
+  claim never panics
+  claim terminates
+  claim result <= demand
+
+  requests = [
+    Request { guarantee: 0, credit: 5, demand },
+    Request { guarantee: 0, credit: 1, demand },
+  ]
+  settings = Settings { memory: 3, gives_leftovers: true }
+  shares = divide(capacity, requests, settings) catch _ { return 0 }
+  shares[0].units
+}
+
+fn main() { Console.print("{units_for(10, 7)}") }
+END
