@@ -66,3 +66,32 @@ fn units_for(capacity: Units, demand: Units) -> Int {
 
 fn main() { Console.print("{units_for(10, 7)}") }
 END
+
+expect_release "every rule, for any round" 4 1 <<'END'
+import local/fairshares { Request, Settings, Share, Units, divide }
+
+fn any_round(capacity: Units, requests: [Request], settings: Settings) -> List<Share> {
+  claim never panics
+  claim terminates
+  claim fails == (fairshares.unguaranteed(capacity, requests) < 0)
+  claim if succeeds {
+    fairshares.meets_guarantees(requests, result)
+      and fairshares.stays_within_limits(capacity, requests, result)
+      and fairshares.wastes_nothing(capacity, requests, result)
+      and fairshares.accounts_for_credit(capacity, requests, result)
+      and fairshares.serves_richest_first(requests, result)
+      and fairshares.rewards_poorest_first(requests, result)
+      and fairshares.fades_credit(settings, requests, result)
+      and fairshares.fading_does_no_harm(requests, result)
+      and fairshares.gives_leftovers_away(settings, capacity, requests, result)
+      and fairshares.compares_with_equal_split(capacity, requests, result)
+  }
+
+  divide(capacity, requests, settings)
+}
+
+fn main() {
+  shares = any_round(10, [Request { guarantee: 0, credit: 5, demand: 7 }], Settings {})
+  Console.print("{shares.size}")
+}
+END
