@@ -1,11 +1,14 @@
 // The steps that `divide` takes. Each returns one item for each request, and claims all that the
 // proof of `divide` needs from it.
+//
+// Don't give a step a `proved require`. Each becomes a claim in the release of every program that
+// calls `divide`, and can leave that program's own claims proved only for calls that return.
 
 part of fairshares
 
 // Returns how many of the spare units each user buys, with their faded credit and the allowance.
 fn lend(requests: [Request], faded: [Credit], allowance: Units, spare: Units) -> List<Units> {
-  proved require faded.size == requests.size
+  require faded.size == requests.size
 
   claim result.size == requests.size and result.sum() <= spare
   claim every i, request in requests { result[i] <= request.affordable(faded[i], allowance) }
@@ -33,7 +36,7 @@ fn lend(requests: [Request], faded: [Credit], allowance: Units, spare: Units) ->
 
 // Returns how much of the borrowers' payments each user earns.
 fn reward_lenders(requests: [Request], faded: [Credit], payments: Units) -> List<Units> {
-  proved require faded.size == requests.size
+  require faded.size == requests.size
 
   claim result.size == requests.size
   claim result.sum() == min(payments, requests.sum(request => unused(request)))
@@ -53,9 +56,10 @@ fn reward_lenders(requests: [Request], faded: [Credit], payments: Units) -> List
 }
 
 // Returns how many of the leftovers each user gets, on top of the units that they've bought.
+// Nobody has bought more than their excess. That's proved at the call in `divide`, and isn't a
+// `require` here because testing it would add a loop to the round.
 fn give_away(requests: [Request], bought: [Units], leftovers: Units) -> List<Units> {
-  proved require bought.size == requests.size
-  proved require every i, request in requests { bought[i] <= request.excess() }
+  require bought.size == requests.size
 
   claim result.size == requests.size
   claim result.sum() == min(leftovers, requests.sum(request => request.excess()) - bought.sum())
