@@ -32,6 +32,11 @@ expect_release() {
 
 stet add "$package" local/fairshares > "$work/said" 2>&1 || fail "the package wasn't added"
 
+# The one panic is the overflow that the README describes. An unproved guard anywhere in the package
+# would be named in the same sentence.
+grep -qF 'has 1 call of `panic`. ' "$work/said" || fail "add should warn of one panic, and no more"
+if grep -qi 'unproved' "$work/said"; then fail "add warns of something unproved"; fi
+
 expect_release "one request" 3 7 <<'END'
 import local/fairshares { Request, Units, divide }
 
