@@ -66,6 +66,9 @@ fn tied_at(vessels: [Vessel], ranks: [i128], level: Level) -> List<Int> {
 
   var tied = List<Int>()
   for at, vessel in vessels {
+    // The claims pass without this, but `ranks[i]` below keeps a guard that `stet add` warns of.
+    invariant every i in tied { 0 <= i < at and vessels[i].rises_from(level) }
+
     invariant every i in 0..at {
       if vessels[i].rises_from(level) { tied.has(i) }
     }
