@@ -88,13 +88,23 @@ pub fn divide(capacity: Units, requests: [Request], settings: Settings = Setting
 
   // 1. If there's a memory, credit fades.
   credits = requests.map(request => request.credit)
-  faded = if settings.memory is some(memory) { fade(credits, memory) } else { credits }
+  faded = if settings.memory is some(memory) {
+    // The rules add this up from the requests. Saying so saves a long search in every `stet add`.
+    prove credits.sum(credit => credit / memory) == requests.sum(request => request.credit / memory)
+    fade(credits, memory)
+  } else {
+    credits
+  }
 
   // 2. Everyone gets an allowance. Rounding it up gives out enough to pay for every unit.
   allowance: Units = (capacity - Int(guaranteed)).ceil_div(requests.size)
 
   // 3. Everyone gets the units that they're assured of, and the rest are spare.
   spare = Units(capacity - requests.sum(request => i128(request.assured())))
+
+  // The rest of the demand is the excess. This too keeps `stet add` quick.
+  prove requests.sum(request => request.excess())
+    == requests.sum(request => request.demand) - (capacity - spare)
 
   // 4. The richest borrowers buy the spare units.
   spent = lend(requests, faded, allowance, spare)

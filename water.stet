@@ -69,6 +69,9 @@ fn tied_at(vessels: [Vessel], ranks: [i128], level: Level) -> List<Int> {
     // The claims pass without this, but `ranks[i]` below keeps a guard that `stet add` warns of.
     invariant every i in tied { 0 <= i < at and vessels[i].rises_from(level) }
 
+    // The prover can do without this too, but only by a long search in every `stet add`.
+    invariant tied.size == volume_of(vessels[..at], level + 1) - volume_of(vessels[..at], level)
+
     invariant every i in 0..at {
       if vessels[i].rises_from(level) { tied.has(i) }
     }
