@@ -100,3 +100,43 @@ fn main() {
   Console.print("{shares.size}")
 }
 END
+
+expect_release "every law, for any round" 6 1 <<'END'
+import local/fairshares { Request, Settings, Share, Units, divide }
+
+fn any_round(capacity: Units, requests: [Request], settings: Settings) -> List<Share> {
+  claim never panics
+  claim terminates
+  claim if succeeds {
+    result.sum(share => share.credit) + result.sum(share => share.forfeited)
+      >= requests.sum(request => request.credit)
+  }
+
+  claim if succeeds and settings.memory is none {
+    every i, request in requests {
+      if request.demand <= request.guarantee { result[i].credit >= request.credit }
+    }
+  }
+
+  claim if succeeds
+      and settings.gives_leftovers
+      and divide(capacity, requests, Settings { memory: settings.memory }) returns paid {
+    every i, share in result { share.units == paid[i].units + share.free }
+  }
+
+  claim if succeeds and divide(capacity, requests) returns plain {
+    every i, share in result { share.afresh == plain[i].afresh }
+  }
+
+  proof fairshares.credit_never_drains(capacity, requests)
+  proof fairshares.modest_users_lose_nothing(capacity, requests)
+  proof fairshares.free_units_cost_nobody_anything(capacity, requests, settings.memory)
+  proof fairshares.afresh_ignores_settings(capacity, requests, settings)
+  divide(capacity, requests, settings)
+}
+
+fn main() {
+  shares = any_round(10, [Request { guarantee: 0, credit: 5, demand: 7 }], Settings {})
+  Console.print("{shares.size}")
+}
+END
