@@ -30,6 +30,7 @@ for.
 15. The average credit is exactly the mean of the present balances, rounded down. Reading it takes
     no longer in a large pool than in a small one.
 16. Equal pools give the same answers.
+17. My own claims can rely on all that's promised of `divide`, with no assumption that it returns.
 
 ## Other rules
 - Leftovers are split with no regard to guarantees, or to what anyone paid for in that round.
@@ -40,4 +41,5 @@ for.
 - If a call has two things wrong with it, a taken or unknown name is reported before
   `:overcommitted`. A round reports the first unknown name in its demands, even if that name wants
   nothing.
+- With an empty cache, `stet add` takes about as long as it does for commit 78d0e99, or less.
 - Names are compared exactly, so case and spaces matter. The empty name is allowed.

@@ -240,6 +240,9 @@ These hold for a pool. pool_rules.stet and the claims in pool.stet have the exac
 - No call hangs, and none panics unless one of a user's `totals` overflows its i128. That's checked
   at run time, and we reckon that it would take more than 10^19 rounds.
 
+Your own claims can rely on `divide`'s, and on the laws in round_laws.stet, which you cite with a
+line such as `proof fairshares.credit_never_drains(capacity, requests)`.
+
 The proofs assume that arguments are in range and that RAM doesn't run out. They say that a call
 ends, but not how soon.
 
@@ -252,6 +255,8 @@ ends, but not how soon.
   with ceilings, and on leftovers alone.
 - Adding 20,000 users to a pool of a million takes under a second, reading the average each time.
   So do 20,000 changes to guarantees, ceilings, the capacity and the settings.
+- `stet add` warns only of the overflow of `totals`. A program that relies on `divide`'s claims and
+  laws is released with no further assumption.
 
 The tests also compare `divide`, and pools of up to eight users, with a model that lends one unit at
 a time. It can't lend a huge capacity, so there a pool is compared with `divide`.
